@@ -1,0 +1,122 @@
+// The exact geometry that the rules are stated in. Lengths here are whole tenths of a pixel, so
+// nothing is rounded.
+
+pub const cloth_width = 10_000
+pub const cloth_height = 8_000
+
+// A stripe is a row of dabs of ink, and this is the farthest that one may be from the next.
+pub const longest_step = 45
+
+pub const widest_radius = 600
+
+pub type Across = Int where 0 <= it <= cloth_width
+pub type Down = Int where 0 <= it <= cloth_height
+pub type Radius = Int where 0 <= it <= widest_radius
+
+pub data Point { x: Across, y: Down }
+pub data Disc { center: Point, radius: Radius }
+pub data Segment { from: Point, to: Point }
+
+pub fn square(n: Int) -> Int { n * n }
+
+pub fn distance_squared(a: Point, b: Point) -> Int { square(a.x - b.x) + square(a.y - b.y) }
+
+// Whether b is in the square that extends `reach` each way from a.
+pub fn is_within(a: Point, b: Point, reach: Int) -> Bool {
+  -reach <= a.x - b.x <= reach and -reach <= a.y - b.y <= reach
+}
+
+pub fn Disc.covers(self, point: Point) -> Bool {
+  distance_squared(@center, point) <= square(@radius)
+}
+
+// Ink also fills the waist between one dab and the next. This much to spare makes room for it.
+pub const waist_allowance = longest_step * longest_step / 2 + 1
+
+// Whether two discs are apart, with a little to spare.
+pub fn are_clear(a: Disc, b: Disc) -> Bool {
+  distance_squared(a.center, b.center) > square(a.radius + b.radius) + waist_allowance
+}
+
+// Whether two segments have a point in common, even if that's only an end.
+pub fn Segment.meets(self, other: Segment) -> Bool {
+  ranges_overlap(@from.x, @to.x, other.from.x, other.to.x)
+    and ranges_overlap(@from.y, @to.y, other.from.y, other.to.y)
+    and @splits(other)
+    and other.splits(self)
+}
+
+fn ranges_overlap(a: Int, b: Int, c: Int, d: Int) -> Bool {
+  min(a, b) <= max(c, d) and min(c, d) <= max(a, b)
+}
+
+// Whether the endless line through this segment touches the other one.
+fn Segment.splits(self, other: Segment) -> Bool {
+  (first, second) = (@side_of(other.from), @side_of(other.to))
+  min(first, second) <= 0 <= max(first, second)
+}
+
+// This is positive on one side of the segment's line, negative on the other, and zero on it.
+fn Segment.side_of(self, point: Point) -> Int {
+  (@to.x - @from.x) * (point.y - @from.y) - (@to.y - @from.y) * (point.x - @from.x)
+}
+
+// Two discs that are clear of each other never cover the same point.
+pub proof fn clear_discs_share_nothing(a: Disc, b: Disc, point: Point) {
+  claim if are_clear(a, b) { not (a.covers(point) and b.covers(point)) }
+
+  if a.covers(point) and b.covers(point) {
+    (ax, ay) = (a.center.x - point.x, a.center.y - point.y)
+    (bx, by) = (point.x - b.center.x, point.y - b.center.y)
+    triangle_inequality(ax, ay, a.radius, bx, by, b.radius)
+  }
+}
+
+proof fn triangle_inequality(ax: Int, ay: Int, a: Int, bx: Int, by: Int, b: Int) {
+  require a >= 0, ax * ax + ay * ay <= a * a
+  require b >= 0, bx * bx + by * by <= b * b
+  claim (ax + bx) * (ax + bx) + (ay + by) * (ay + by) <= (a + b) * (a + b)
+
+  spec dot = ax * bx + ay * by
+  spec cross = ax * by - ay * bx
+  prove dot * dot + cross * cross == (ax * ax + ay * ay) * (bx * bx + by * by)
+  products_keep_order(ax * ax + ay * ay, a * a, bx * bx + by * by, b * b)
+  prove dot * dot <= (a * b) * (a * b)
+  prove dot <= a * b
+}
+
+proof fn products_keep_order(a: Int, over_a: Int, b: Int, over_b: Int) {
+  require 0 <= a <= over_a, 0 <= b <= over_b
+  claim a * b <= over_a * over_b
+}
+
+// Blend one dab into the next, in any proportions. If both are clear of a disc, then so is the ink
+// that's between them. Every length is multiplied by `of_a + of_b`, to keep it whole.
+pub proof fn ink_between_dabs_is_clear(a: Disc, b: Disc, other: Disc, of_a: Size, of_b: Size) {
+  require of_a + of_b > 0
+  require distance_squared(a.center, b.center) <= square(longest_step)
+  require are_clear(a, other), are_clear(b, other)
+
+  spec x = of_a * (a.center.x - other.center.x) + of_b * (b.center.x - other.center.x)
+  spec y = of_a * (a.center.y - other.center.y) + of_b * (b.center.y - other.center.y)
+  spec radii = of_a * (a.radius + other.radius) + of_b * (b.radius + other.radius)
+  claim x * x + y * y > radii * radii
+
+  spec a_spare = distance_squared(a.center, other.center) - square(a.radius + other.radius)
+  spec b_spare = distance_squared(b.center, other.center) - square(b.radius + other.radius)
+  spec waist = distance_squared(a.center, b.center) - square(a.radius - b.radius)
+  prove x * x + y * y - radii * radii
+    == (of_a + of_b) * (of_a * a_spare + of_b * b_spare) - of_a * of_b * waist
+  spare_outweighs_waist(a_spare, b_spare, waist, of_a, of_b)
+}
+
+proof fn spare_outweighs_waist(a_spare: Int, b_spare: Int, waist: Int, of_a: Size, of_b: Size) {
+  require of_a + of_b > 0
+  require a_spare > waist_allowance, b_spare > waist_allowance, waist <= 2 * waist_allowance
+  claim (of_a + of_b) * (of_a * a_spare + of_b * b_spare) > of_a * of_b * waist
+
+  prove of_a * a_spare + of_b * b_spare > (of_a + of_b) * waist_allowance
+  prove (of_a + of_b) * (of_a * a_spare + of_b * b_spare)
+    > (of_a + of_b) * (of_a + of_b) * waist_allowance
+  prove of_a * of_b * waist <= of_a * of_b * 2 * waist_allowance
+}
