@@ -1,0 +1,86 @@
+// One stripe, and the rules that it has to keep with the cloth and with other stripes.
+import ./cloth { Cloth }
+import ./geometry {
+  Disc, Point, Segment, are_clear, distance_squared, longest_step, square, waist_allowance,
+}
+
+// No stripe stops this close to a seam, where it would seem to arrive and find no partner.
+pub const seam_allowance = 50
+
+pub data Dab {
+  ink: Disc,
+  host: Int? = none,  // At a fork, the number of the earlier stripe that this dab runs into.
+}
+
+// A row of round dabs, with ink in between. It starts at its seed, and grows both ways from there.
+pub data Stripe { dabs: List<Dab>, seed: Size }
+
+pub fn Stripe.start(self) -> Point { @dabs[@seed].ink.center }
+
+// The piece of the stripe's middle line that runs from one dab to the next.
+pub fn Stripe.step(self, at: Int) -> Segment {
+  Segment { from: @dabs[at].ink.center, to: @dabs[min(at + 1, @dabs.size - 1)].ink.center }
+}
+
+pub fn Stripe.covers(self, point: Point) -> Bool { @dabs.any(dab => dab.ink.covers(point)) }
+
+pub fn Stripe.fork_count(self) -> Int {
+  [@dabs.first(), @dabs.last()].count(end => end?.host is not none)
+}
+
+// The rules for a stripe by itself.
+pub fn Stripe.suits(self, cloth: Cloth) -> Bool {
+  @is_unbroken() and @avoids(cloth.plain_areas) and @runs_through_seams(cloth.stitches)
+}
+
+pub fn Stripe.is_unbroken(self) -> Bool {
+  @seed < @dabs.size and every at in 0..@dabs.size {
+    distance_squared(@step(at).from, @step(at).to) <= square(longest_step)
+  }
+}
+
+fn Stripe.avoids(self, plain_areas: [Disc]) -> Bool {
+  @dabs.all(dab => plain_areas.all(area => are_clear(dab.ink, area)))
+}
+
+// A stripe doesn't end at a seam, which would leave it no partner, or fork at one, which would give
+// it two.
+fn Stripe.runs_through_seams(self, stitches: [Point]) -> Bool {
+  every at, dab in @dabs {
+    may_touch_a_seam = 0 < at < @dabs.size - 1 and dab.host is none
+    may_touch_a_seam or stitches.all(stitch => is_away_from(dab.ink, stitch))
+  }
+}
+
+pub fn is_away_from(ink: Disc, stitch: Point) -> Bool {
+  distance_squared(ink.center, stitch) > square(max(ink.radius, seam_allowance))
+}
+
+// The rules between a stripe and an earlier one, which has the given number.
+pub spec fn Stripe.can_follow(self, earlier: Stripe, number: Int, cloth: Cloth) -> Bool {
+  is_in_the_open(@start(), earlier, cloth)
+    and every at in 0..@dabs.size { @keeps_off(at, earlier, number) }
+}
+
+pub spec fn is_in_the_open(start: Point, earlier: Stripe, cloth: Cloth) -> Bool {
+  opaque
+
+  every dab in earlier.dabs { leaves_gap(start, dab.ink.center, cloth) }
+}
+
+// The allowance is for the earlier stripe's line, which may pass a little closer between two dabs.
+pub fn leaves_gap(start: Point, other: Point, cloth: Cloth) -> Bool {
+  distance_squared(start, other) > square(cloth.spacing.at(start)) + waist_allowance
+}
+
+pub spec fn Stripe.keeps_off(self, at: Int, earlier: Stripe, number: Int) -> Bool {
+  opaque
+
+  every other in 0..earlier.dabs.size { @keeps_apart(at, earlier, other, number) }
+}
+
+// Middle lines never meet. Nor does ink, except where this stripe forks from the earlier one.
+pub fn Stripe.keeps_apart(self, at: Int, earlier: Stripe, other: Int, number: Int) -> Bool {
+  not @step(at).meets(earlier.step(other))
+    and (@dabs[at].host == number or are_clear(@dabs[at].ink, earlier.dabs[other].ink))
+}
