@@ -61,6 +61,10 @@ fn Segment.side_of(self, point: Point) -> Int {
   (@to.x - @from.x) * (point.y - @from.y) - (@to.y - @from.y) * (point.x - @from.x)
 }
 
+pub proof fn a_disc_fits_its_square(disc: Disc, point: Point) {
+  claim if disc.covers(point) { is_within(disc.center, point, disc.radius) }
+}
+
 // Two discs that are clear of each other never cover the same point.
 pub proof fn clear_discs_share_nothing(a: Disc, b: Disc, point: Point) {
   claim if are_clear(a, b) { not (a.covers(point) and b.covers(point)) }
