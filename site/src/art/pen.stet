@@ -1,0 +1,109 @@
+// Drawing with lists of points, on a canvas.
+import browser
+import math { tau }
+import ../shapes/vector { Vector, xy }
+
+pub data Pen { context: CanvasRenderingContext2D }
+
+// Clears the canvas, and gives a pen for a picture of this size. The canvas gets as many pixels as
+// it has on the screen, so that its lines are sharp.
+pub fn Pen.on(canvas: HTMLCanvasElement, size: Vector) -> Pen {
+  density = min(window.device_pixel_ratio, 2.0)
+  pixels = (F64(canvas.client_width) * density).to_int_clamped(1, 4096)
+  scale = F64(pixels) / size.x
+  if canvas.width != pixels {
+    canvas.width = pixels
+    canvas.height = (size.y * scale).round()
+  }
+
+  context = canvas.get_context("2d") else panic("the canvas has no 2D context")
+  context.set_transform(scale, 0, 0, scale, 0, 0)
+  context.clear_rect(0, 0, size.x, size.y)
+  context.line_cap = :round
+  context.line_join = :round
+  Pen { context }
+}
+
+fn Pen.add(self, line: [Vector]) {
+  for at, point in line {
+    if at == 0 { @context.move_to(point.x, point.y) } else { @context.line_to(point.x, point.y) }
+  }
+}
+
+pub fn Pen.fill(self, outline: [Vector], color: Str) {
+  @context.begin_path()
+  @add(outline)
+  @context.fill_style = color
+  @context.fill()
+}
+
+pub fn Pen.line(self, line: [Vector], color: Str, width: F64) {
+  @context.begin_path()
+  @add(line)
+  @stroke(color, width)
+}
+
+pub fn Pen.lines(self, lines: [List<Vector>], color: Str, width: F64) {
+  @context.begin_path()
+  for line in lines { @add(line) }
+  @stroke(color, width)
+}
+
+pub fn Pen.dashes(self, line: [Vector], color: Str, width: F64, dash: F64 = 7.0) {
+  @context.set_line_dash([dash, dash])
+  @line(line, color, width)
+  @context.set_line_dash(List<F64>())
+}
+
+fn Pen.stroke(self, color: Str, width: F64) {
+  @context.stroke_style = color
+  @context.line_width = width
+  @context.stroke()
+}
+
+pub fn Pen.dot(self, center: Vector, radius: F64, color: Str) {
+  @context.begin_path()
+  @context.arc(center.x, center.y, radius, 0, tau)
+  @context.fill_style = color
+  @context.fill()
+}
+
+pub fn Pen.ring(self, center: Vector, radius: F64, color: Str, width: F64) {
+  @context.begin_path()
+  @context.arc(center.x, center.y, radius, 0, tau)
+  @stroke(color, width)
+}
+
+// A soft oval of light or shadow. `rgb` is three numbers, such as "0 0 0".
+pub fn Pen.glow(self, center: Vector, radii: Vector, rgb: Str, strength: F64, tilt: F64 = 0.0) {
+  @context.save()
+  @context.translate(center.x, center.y)
+  @context.rotate(tilt)
+  @context.scale(radii.x, radii.y)
+  fade = @context.create_radial_gradient(0, 0, 0, 0, 0, 1)
+  for (reach, share) in [(0.0, 1.0), (0.35, 0.75), (0.7, 0.22), (1.0, 0.0)] {
+    fade.add_color_stop(reach, "rgb({rgb} / {strength * share})")
+  }
+
+  @context.fill_style = fade
+  @context.fill_rect(-1, -1, 2, 2)
+  @context.restore()
+}
+
+// Draws only what falls inside the outline.
+pub fn Pen.inside(self, outline: [Vector], draw: fn()) {
+  @context.save()
+  @context.begin_path()
+  @add(outline)
+  @context.clip()
+  draw()
+  @context.restore()
+}
+
+pub fn Pen.moved(self, offset: Vector, draw: fn(), scale: Vector = xy(1.0, 1.0)) {
+  @context.save()
+  @context.translate(offset.x, offset.y)
+  @context.scale(scale.x, scale.y)
+  draw()
+  @context.restore()
+}

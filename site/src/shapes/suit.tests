@@ -1,0 +1,22 @@
+import ./vector { xy }
+
+// The proof that a stripe has one partner takes this for granted.
+test "both panels of a seam have all its stitches" {
+  for seam in seams {
+    expect seam.stitches.size > 50
+    for part in [seam.parts.0, seam.parts.1] {
+      edge = part.panel().edge
+      expect seam.stitches.all(stitch => edge.has(stitch) and stitches.has(stitch))
+    }
+  }
+}
+
+test "each spot on the suit belongs to exactly one part" {
+  edges = Part.all.map(part => part.edge())
+  for x in 0..1000 by 13 {
+    for y in 0..800 by 13 {
+      spot = xy(F64(x) + 0.31, F64(y) + 0.17)
+      if is_inside(spot, outline) { expect edges.count(edge => is_inside(spot, edge)) == 1 }
+    }
+  }
+}
