@@ -1,0 +1,59 @@
+// What the keeper draws and chooses. It's all that is saved, since the stripes follow from it.
+import json { Json }
+import ../shapes/curves { distance_to_line }
+import ../shapes/vector { Vector, xy }
+
+pub type Brush = direction | broad | fine | plain
+pub Brush is Json
+
+pub type BrushRadius = Int where 12 <= it <= 56
+pub type Percent = Int where 0 <= it <= 100
+pub type BaseSpacing = Int where 18 <= it <= 48
+pub type Boldness = Int where 25 <= it <= 75
+
+// A whole pixel of the cloth.
+pub data Spot { x: Int, y: Int } where 0 <= x <= 1000 and 0 <= y <= 800
+pub Spot is Json
+
+pub fn Spot.near(place: Vector) -> Spot {
+  Spot { x: place.x.round().to_int_clamped(0, 1000), y: place.y.round().to_int_clamped(0, 800) }
+}
+
+// One stroke of a brush.
+pub data Mark { brush: Brush, radius: BrushRadius, spots: List<Spot> }
+pub Mark is Json
+
+pub fn Mark.line(self) -> List<Vector> { @spots.map(spot => xy(F64(spot.x), F64(spot.y))) }
+
+// How far the mark extends to each side of its line. A direction has no width of its own.
+pub fn Mark.reach(self) -> F64 {
+  if @brush == :direction { 12.0 } else { F64(@radius) }
+}
+
+pub data Style {
+  spacing: BaseSpacing = 27,  // In pixels, wherever the cloth isn't marked broad or fine.
+  boldness: Boldness = 54,  // How much of the space between two middle lines is black.
+  forking: Percent = 65,  // The chance that a crowded stripe joins its neighbor, and doesn't taper.
+  waviness: Percent = 35,
+  seed: u32 = 1,
+}
+
+pub Style is Json
+
+pub data Design { marks: List<Mark> = [], style: Style = Style {} }
+pub Design is Json
+
+pub fn Design.marks_of(self, brush: Brush) -> List<Mark> {
+  @marks.filter(mark => mark.brush == brush)
+}
+
+pub fn Design.is_blank(self) -> Bool { not @marks.any(mark => mark.brush == :direction) }
+
+// The position of the mark that shows at this place. Directions are drawn over the rest.
+pub fn Design.mark_at(self, place: Vector) -> Int? {
+  direction = @marks.find_last_where(mark => mark.brush == :direction and mark.touches(place))
+  if direction is not none { return direction }
+  @marks.find_last_where(mark => mark.touches(place))
+}
+
+fn Mark.touches(self, place: Vector) -> Bool { distance_to_line(place, @line()) <= @reach() }

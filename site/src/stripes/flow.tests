@@ -1,0 +1,29 @@
+import ./design { mark }
+
+fn degrees_at(marks: List<Mark>, x: F64, y: F64) -> F64 {
+  flow = Flow.of(Design { marks, style: Style { waviness: 0 } })
+  flow.heading(xy(x, y), ahead: xy(1.0, 1.0)).angle().to_degrees()
+}
+
+test "one line sets the direction everywhere" {
+  marks = [mark(:direction, "300,300 400,400")]
+  expect degrees_at(marks, 350.0, 350.0).is_near(45.0, 0.01)
+  expect degrees_at(marks, 900.0, 100.0).is_near(45.0, 0.01)
+}
+
+test "lines that are drawn opposite ways agree" {
+  marks = [mark(:direction, "300,300 300,500"), mark(:direction, "500,500 500,300")]
+  expect degrees_at(marks, 400.0, 400.0).is_near(90.0, 0.01)
+}
+
+test "each line rules nearby, and halfway they count equally" {
+  marks = [mark(:direction, "200,350 200,450"), mark(:direction, "565,365 635,435")]
+  expect degrees_at(marks, 200.0, 400.0).is_near(90.0, 0.5)
+  expect degrees_at(marks, 600.0, 400.0).is_near(45.0, 0.5)
+  expect degrees_at(marks, 400.0, 400.0).is_near(67.5, 2.5)
+}
+
+test "other brushes don't steer the stripes" {
+  marks = [mark(:direction, "300,300 300,500"), mark(:broad, "400,400 600,400")]
+  expect degrees_at(marks, 500.0, 400.0).is_near(90.0, 0.01)
+}

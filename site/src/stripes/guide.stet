@@ -1,0 +1,95 @@
+// A design, worked out into what the tracer needs to know at each place on the cloth.
+import ../rules/cloth { Cloth, SpacingMap, broadest_spacing, finest_spacing }
+import ../rules/geometry { Disc }
+import ../shapes/curves { distance_to_line, is_inside, resampled }
+import ../shapes/suit
+import ../shapes/vector { Vector, ramp, tenths }
+import ./design { Design, Mark, Style }
+import ./field { Field, corners, mix }
+import ./flow { Flow }
+
+const broad_scale = 1.65
+const fine_scale = 0.58
+
+// No stripe is wide enough to notice a plain area that's farther off than this.
+const plenty_of_room = 60.0
+
+const depths = Field { values: corners().map(depth_in_suit) }
+
+fn depth_in_suit(place: Vector) -> F64 {
+  distance = distance_to_line(place, suit.outline).clamp(0.0, 50.0).round()
+  if is_inside(place, suit.outline) { distance } else { -distance }
+}
+
+pub type Guide {
+  pub readonly style: Style,
+  pub readonly flow: Flow,
+  pub readonly cloth: Cloth,
+  room: Field,
+}
+
+pub fn Guide.of(design: Design) -> Guide {
+  plain_marks = design.marks_of(:plain)
+  cloth = Cloth {
+    spacing: spacing_of(design),
+    plain_areas: plain_marks.flat_map(discs_covering),
+    stitches: suit.stitches,
+  }
+
+  Guide { style: design.style, flow: Flow.of(design), cloth, room: room_around(plain_marks) }
+}
+
+pub fn Guide.spacing(self, place: Vector) -> F64 { F64(@cloth.spacing.at(place.point())) / tenths }
+
+// About how far it is to the nearest plain area.
+pub fn Guide.room_at(self, place: Vector) -> F64 { @room.at(place) }
+
+// About how far a place is inside the suit's outline. It's negative outside.
+pub fn depth_at(place: Vector) -> F64 { depths.at(place) }
+
+// Each broad or fine mark paints over the earlier ones, and fades out around its edge.
+fn spacing_of(design: Design) -> SpacingMap {
+  var scales = Field.filled(1.0)
+  for mark in design.marks {
+    scale = match mark.brush {
+      :broad => broad_scale
+      :fine => fine_scale
+      :direction | :plain => continue
+    }
+
+    (solid, faded) = (mark.reach() * 0.8, mark.reach() + 45.0)
+    scales.paint(
+      mark.line(),
+      faded,
+      (was, distance) => mix(scale, was, ramp(distance, solid, faded)),
+    )
+  }
+
+  base = F64(design.style.spacing) * tenths
+  SpacingMap.of(point => {
+    (base * scales.at(Vector.of(point))).round().to_int_clamped(finest_spacing, broadest_spacing)
+  })
+}
+
+// There's a disc on every corner of the mark. They're a pixel wider than it is, which fills the
+// notches between them.
+fn discs_covering(mark: Mark) -> List<Disc> {
+  line = mark.line()
+  var centers = List<Vector>()
+  for at, corner in line {
+    _ = centers.pop()  // The next stretch begins where the last one ended.
+    centers.extend(resampled([line[max(at - 1, 0)], corner], 8.0))
+  }
+
+  centers.map(center => Disc { center: center.point(), radius: (mark.radius + 1) * 10 })
+}
+
+fn room_around(plain_marks: [Mark]) -> Field {
+  var room = Field.filled(plenty_of_room)
+  for mark in plain_marks {
+    reach = mark.reach()
+    room.paint(mark.line(), reach + plenty_of_room, (was, distance) => min(was, distance - reach))
+  }
+
+  room
+}
