@@ -37,6 +37,14 @@ pub fn Pen.fill(self, outline: [Vector], color: Str) {
   @context.fill()
 }
 
+// Where the outlines overlap they merge, as long as they all run the same way round.
+pub fn Pen.fill_all(self, outlines: [List<Vector>], color: Str) {
+  @context.begin_path()
+  for outline in outlines { @add(outline) }
+  @context.fill_style = color
+  @context.fill()
+}
+
 pub fn Pen.line(self, line: [Vector], color: Str, width: F64) {
   @context.begin_path()
   @add(line)

@@ -31,7 +31,7 @@ pub fn Disc.covers(self, point: Point) -> Bool {
 }
 
 // Ink also fills the waist between one dab and the next. This much to spare makes room for it.
-pub const waist_allowance = longest_step * longest_step / 2 + 1
+pub const waist_allowance: Int = longest_step * longest_step / 2 + 1
 
 // Whether two discs are apart, with a little to spare.
 pub fn are_clear(a: Disc, b: Disc) -> Bool {

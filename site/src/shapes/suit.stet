@@ -61,3 +61,7 @@ pub const seams: List<Seam> = [
 ]
 
 pub const stitches: List<Point> = seams.flat_map(seam => seam.stitches)
+
+pub fn is_near_seam(place: Vector, margin: F64) -> Bool {
+  stitches.any(stitch => Vector.of(stitch).distance_to(place) <= margin)
+}

@@ -23,6 +23,9 @@ pub fn Vector.point(self) -> Point {
   }
 }
 
+pub fn Vector.snapped(self) -> Vector { Vector.of(@point()) }
+pub fn Vector.is_on_canvas(self) -> Bool { 0.0 < @x < width and 0.0 < @y < height }
+
 pub fn Vector.dot(self, other: Vector) -> F64 { @x * other.x + @y * other.y }
 pub fn Vector.length(self) -> F64 { @dot(self).sqrt() }
 pub fn Vector.distance_to(self, other: Vector) -> F64 { (other - self).length() }

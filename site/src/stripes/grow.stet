@@ -1,0 +1,24 @@
+// From a design to its coat of stripes.
+import ../rules/coat { Coat }
+import ../rules/stripe { Stripe }
+import ./design { Design }
+import ./guide { Guide }
+import ./inking
+import ./tracer
+
+pub fn coat_for(design: Design) -> Coat {
+  guide = Guide.of(design)
+  var coat = Coat(guide.cloth)
+
+  // A stripe that broke a rule would be left out, though the tests have never seen that happen.
+  for stripe in take proposals(design, guide) { _ = coat.add(stripe) }
+  coat
+}
+
+// The first stripe starts in the middle of the first direction line, so that adding another line
+// disturbs as little as it can.
+fn proposals(design: Design, guide: Guide) -> List<Stripe> {
+  first_line = design.marks_of(:direction).first()?.line() else return []
+  middle = first_line.get(first_line.size / 2) else return []
+  inking.ink(tracer.trace(guide, middle), guide)
+}

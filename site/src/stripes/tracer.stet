@@ -1,0 +1,131 @@
+// Traces evenly spaced lines through the flow, after Jobard and Lefer (1997). Each line is seeded
+// in a gap beside an earlier one, and runs both ways until it's crowded or leaves the cloth.
+import ../rules/stripe { leaves_gap }
+import ../shapes/curves { heading_at }
+import ../shapes/suit
+import ../shapes/vector { Vector }
+import ./field { corners }
+import ./guide { Guide, depth_at }
+import ./sketch { End, Line, Sketch }
+
+pub const step = 4.0
+
+// A line ends when it comes within this share of the spacing of another.
+const crowding = 0.56
+
+// The cosine of the sharpest turn that a line takes in one step, as at the eye of a whorl.
+const sharpest_turn = 0.88
+
+const most_steps = 500
+const plain_margin = 5.0
+const seam_margin = 7.0
+
+// One half of a line, in order from beside its seed.
+data Arm { points: List<Vector>, end: End }
+
+pub fn trace(guide: Guide, first_seed: Vector) -> Sketch {
+  var sketch = Sketch()
+  spread_from(edit sketch, guide, first_seed)
+
+  // Plain areas can cut a part of the cloth off, so look everywhere for gaps that are still open.
+  for place in corners() { spread_from(edit sketch, guide, place) }
+  sketch
+}
+
+// Starts a line here, then others beside it, and so on until no gap is left next to any of them.
+fn spread_from(edit sketch: Sketch, guide: Guide, seed: Vector) {
+  var next = sketch.lines.size
+  try_seed(edit sketch, guide, seed)
+  while next < sketch.lines.size {
+    for place in seeds_beside(sketch.lines[next], guide) { try_seed(edit sketch, guide, place) }
+    next += 1
+  }
+}
+
+fn seeds_beside(line: Line, guide: Guide) -> List<Vector> {
+  var seeds = List<Vector>()
+  for side in [1.0, -1.0] {
+    for turn in 0..line.points.size by 2 {
+      at = (line.seed + turn) % line.points.size
+      (place, outward) = (line.points[at], heading_at(line.points, at).sideways() * side)
+      spacing = guide.spacing(place + outward * guide.spacing(place))
+      seeds.push(place + outward * (spacing + 0.8))
+    }
+  }
+
+  seeds
+}
+
+fn try_seed(edit sketch: Sketch, guide: Guide, place: Vector) {
+  seed = place.snapped()
+  if not is_open(sketch, guide, seed) { return }
+  if line_from(sketch, guide, seed) is some(line) { sketch.add(line) }
+}
+
+fn is_open(sketch: Sketch, guide: Guide, seed: Vector) -> Bool {
+  if depth_at(seed) < 0.0 { return false }
+  (spacing, start) = (guide.spacing(seed), seed.point())
+  guide.room_at(seed) > plain_margin + spacing * 0.2
+    and sketch.near(seed, spacing + step)
+      .all(bead => leaves_gap(start, bead.place.point(), guide.cloth))
+}
+
+// It's none if the line would only be a speck.
+fn line_from(sketch: Sketch, guide: Guide, seed: Vector) -> Line? {
+  heading = guide.flow.heading(seed)
+  forward = try kept_off_seams(grow(sketch, guide, seed, heading, []))
+  backward = try kept_off_seams(grow(sketch, guide, seed, heading * -1.0, forward.points))
+  points = backward.points.reversed() + [seed] + forward.points
+  if F64(points.size) * step < guide.spacing(seed) * 1.3 { return none }
+  Line { points, seed: backward.points.size, head: backward.end, tail: forward.end }
+}
+
+fn grow(
+  sketch: Sketch,
+  guide: Guide,
+  seed: Vector,
+  first_heading: Vector,
+  other_arm: [Vector],
+) -> Arm {
+  var points = List<Vector>(), place = seed, heading = first_heading
+  while points.size < most_steps {
+    // The heading halfway through the step keeps a curve from drifting outward.
+    turned = guide.flow.heading(place + heading * (step / 2.0), ahead: heading)
+    if turned.dot(heading) < sharpest_turn { break }
+    heading = turned
+    place = (place + heading * step).snapped()
+
+    spacing = guide.spacing(place)
+    if is_off_the_cloth(place, spacing) { return Arm { points, end: :edge } }
+    if guide.room_at(place) < plain_margin { break }
+    if sketch.nearest(place, spacing * crowding) is not none { break }
+    if comes_round_to_itself(place, points, other_arm, spacing * crowding) { break }
+    points.push(place)
+  }
+
+  Arm { points, end: :tip }
+}
+
+// A line runs a little past the outline, so that its blunt end is trimmed away.
+fn is_off_the_cloth(place: Vector, spacing: F64) -> Bool {
+  depth_at(place) < -(spacing * 0.35 + 2.0 * step) or not place.is_on_canvas()
+}
+
+// The last few points are bound to be close, so only those farther back along the line count.
+fn comes_round_to_itself(place: Vector, arm: [Vector], other_arm: [Vector], limit: F64) -> Bool {
+  recent = (2.0 * limit / step).ceil().to_int_clamped(1, most_steps)
+  behind = arm[..max(arm.size - recent, 0)]
+  beyond_seed = other_arm[(recent - arm.size).clamp(0, other_arm.size)..]
+  behind.any(point => point.distance_to(place) < limit)
+    or beyond_seed.any(point => point.distance_to(place) < limit)
+}
+
+// Pulls an arm back until it doesn't end at a seam. It's none if nothing would be left.
+fn kept_off_seams(take arm: Arm) -> Arm? {
+  while suit.is_near_seam(try arm.points.last(), seam_margin) {
+    _ = arm.points.pop()
+    arm.end = :tip
+  }
+
+  arm
+}
