@@ -2,8 +2,9 @@ import test_tabs { css, open_tab }
 
 with test_tabs
 
-test "the blank suit is drawn" {
+test "a stripe runs along the starter's first direction line" {
   tab = open_tab("/")
-  box = tab.bounding_box(css("canvas"))
-  expect tab.color_at(css("canvas"), box.width * 0.3, box.height * 0.45).r > 220
+  scale = tab.bounding_box(css("canvas")).width / 1000.0
+  expect tab.color_at(css("canvas"), 516.0 * scale, 420.0 * scale).r < 70
+  expect tab.color_at(css("canvas"), 530.0 * scale, 420.0 * scale).r > 200
 }

@@ -1,9 +1,9 @@
 // The sewing pattern for one side of the suit, which faces right. The other side is cut from the
 // same pattern, as its mirror image.
-import ../rules/geometry { Point }
+import ../rules/geometry { Point, distance_squared }
 import ../rules/panels { Panel }
 import ./curves { curve, is_inside, points, resampled }
-import ./vector { Vector }
+import ./vector { Vector, tenths }
 
 pub const outline: List<Vector> = curve("""
   790,76 830,98 862,142 898,196 938,246 960,292 948,338 906,356 862,338 818,310 792,318 770,364
@@ -62,6 +62,9 @@ pub const seams: List<Seam> = [
 
 pub const stitches: List<Point> = seams.flat_map(seam => seam.stitches)
 
-pub fn is_near_seam(place: Vector, margin: F64) -> Bool {
-  stitches.any(stitch => Vector.of(stitch).distance_to(place) <= margin)
+pub fn distance_to_seam(place: Vector) -> F64 {
+  point = place.point()
+  var least = Int.max_value()
+  for stitch in stitches { least = min(least, distance_squared(point, stitch)) }
+  F64(least).sqrt() / tenths
 }

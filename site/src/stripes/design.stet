@@ -33,7 +33,7 @@ pub fn Mark.reach(self) -> F64 {
 pub data Style {
   spacing: BaseSpacing = 27,  // In pixels, wherever the cloth isn't marked broad or fine.
   boldness: Boldness = 54,  // How much of the space between two middle lines is black.
-  forking: Percent = 65,  // The chance that a crowded stripe joins its neighbor, and doesn't taper.
+  forking: Percent = 80,  // The chance that a crowded stripe joins its neighbor, and doesn't taper.
   waviness: Percent = 35,
   seed: u32 = 1,
 }

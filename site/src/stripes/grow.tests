@@ -1,7 +1,8 @@
+import random
 import ../shapes/bands { band_around }
 import ../shapes/curves { distance_to_line, is_inside }
 import ../shapes/vector { Vector, xy }
-import ./design { Brush, BrushRadius, Mark, Spot, Style, mark }
+import ./design { Brush, Mark, Spot, Style, mark }
 import ./guide { depth_at }
 import ./samples
 
@@ -65,33 +66,52 @@ test "a stripe tapers to a point at a plain area" {
   expect dabs.any(dab => dab.ink.radius > 70)
 }
 
-// Generated numbers are mostly small, so this spreads them over the suit.
-data Scribble { brush: Brush, radius: BrushRadius, path: [u16; 3] }
+// A design such as someone might doodle, with curling strokes of every brush.
+fn doodle(edit rng: random.Rng, seed: u32) -> Design {
+  var marks = List<Mark>()
+  for number in 0..1 + rng.below(14) {
+    brush = if number == 0 { Brush.direction } else { Brush.all[rng.below(4)] }
+    spots = wandering_line(edit rng)
+    marks.push(Mark { brush, radius: 12 + rng.below(45), spots })
+  }
 
-fn scribbled(scribbles: [Scribble], style: Style) -> Design {
-  marks = scribbles.map(scribble => {
-    spots = scribble.path.map(n => Spot {
-      x: 100 + (Int(n) * 337 + 300) % 860,
-      y: 80 + (Int(n) * 211 + 320) % 640,
-    })
-
-    Mark { brush: scribble.brush, radius: scribble.radius, spots }
-  })
-
-  Design { marks, style }
+  (spacing, boldness) = (18 + rng.below(31), [25, 54, 75, 75][rng.below(4)])
+  Design { marks, style: Style { spacing, boldness, forking: 100, waviness: rng.below(101), seed } }
 }
 
-test "the coat accepts every stripe that's proposed" (
-  first: [u16; 3],
-  rest: List<Scribble>,
-  style: Style,
-) {
+fn wandering_line(edit rng: random.Rng) -> List<Spot> {
+  var spots = List<Spot>(), place = xy(100.0 + rng.float() * 850.0, 80.0 + rng.float() * 650.0)
+  var angle = rng.float() * 6.3
+  curl = rng.normal() * 0.12
+  for _ in 0..1 + rng.below(50) {
+    spots.push(Spot.near(place))
+    angle += curl + rng.normal() * 0.1
+    place += Vector.at_angle(angle) * 8.0
+  }
+
+  spots
+}
+
+fn has_every_proposal(design: Design) -> Bool {
+  coat_for(design).stripes == proposals(design, Guide.of(design))
+}
+
+test "the coat accepts every stripe that's proposed for a doodle" (seed: u32) {
   set_time_limit(120s)
-  design = scribbled(
-    [Scribble { brush: :direction, radius: 12, path: first }] + rest[..min(rest.size, 12)],
-    style,
-  )
-  expect coat_for(design).stripes == proposals(design, Guide.of(design))
+  var rng = random.new(seed)
+  expect has_every_proposal(doodle(edit rng, seed))
+}
+
+test "the coat accepts every stripe that's proposed for any design at all" (design: Design) {
+  set_time_limit(120s)
+  expect has_every_proposal(design)
+}
+
+// This one once had a fine fork that was pulled back from a seam, and left touching its host.
+test "a fork near a seam stays a fork" {
+  var rng = random.new(8)
+  for seed in 0..92 { _ = doodle(edit rng, u32(seed)) }
+  expect has_every_proposal(doodle(edit rng, 92))
 }
 
 test "no part of the starter's cloth is far from a stripe" {
@@ -103,6 +123,58 @@ test "no part of the starter's cloth is far from a stripe" {
       place = xy(F64(x), F64(y))
       if depth_at(place) < 5.0 { continue }
       expect lines.any(line => distance_to_line(place, line) < guide.spacing(place) * 1.2)
+    }
+  }
+}
+
+fn fork_count(forking: design.Percent) -> Int {
+  design = Design { ..samples.starter, style: Style { forking } }
+  coat_for(design).stripes.sum(stripe => stripe.fork_count())
+}
+
+test "crowded stripes fork as often as the style asks" {
+  expect fork_count(0) == 0
+  expect 0 < fork_count(40) < fork_count(100)
+}
+
+test "a fork ends inside its host's ink" (seed: u32) {
+  coat = coat_for(Design { ..samples.starter, style: Style { seed } })
+  for stripe in coat.stripes {
+    for end in [stripe.dabs[0], stripe.dabs[stripe.dabs.size - 1]] {
+      host = coat.stripes[end.host else continue]
+      expect is_inside(Vector.of(end.ink.center), band_around(host.dabs))
+    }
+  }
+}
+
+fn overlap(a: [Vector], b: [Vector]) -> Bool { pokes_into(a, b) or pokes_into(b, a) }
+
+fn pokes_into(a: [Vector], b: [Vector]) -> Bool {
+  (xs, ys) = (b.map(corner => corner.x), b.map(corner => corner.y))
+  (left, right, top, bottom) =
+    (xs.min() else 0.0, xs.max() else 0.0, ys.min() else 0.0, ys.max() else 0.0)
+  a.any(corner => left <= corner.x <= right and top <= corner.y <= bottom and is_inside(corner, b))
+}
+
+// The proofs are about dabs. This looks at the shapes that are drawn, without the rules' helpers.
+test "what's drawn keeps the rules" (seed: u32) {
+  set_time_limit(120s)
+  var rng = random.new(seed)
+  design = doodle(edit rng, seed)
+  coat = coat_for(design)
+  bands = coat.stripes.map(stripe => band_around(stripe.dabs))
+  middles = coat.stripes.map(stripe => stripe.dabs.map(dab => Vector.of(dab.ink.center)))
+  for plain in design.marks_of(:plain) {
+    line = plain.line()
+    expect bands.all(band => band.all(corner => distance_to_line(corner, line) > plain.reach()))
+  }
+
+  for later, stripe in coat.stripes {
+    spacing = F64(coat.cloth.spacing.at(stripe.start())) / 10.0
+    for earlier in 0..later {
+      expect distance_to_line(Vector.of(stripe.start()), middles[earlier]) > spacing
+      is_a_fork = stripe.dabs.any(dab => dab.host == earlier)
+      expect is_a_fork or not overlap(bands[later], bands[earlier])
     }
   }
 }

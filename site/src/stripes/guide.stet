@@ -8,7 +8,7 @@ import ./design { Design, Mark, Style }
 import ./field { Field, corners, mix }
 import ./flow { Flow }
 
-const broad_scale = 1.65
+const broad_scale = 1.6
 const fine_scale = 0.58
 
 // No stripe is wide enough to notice a plain area that's farther off than this.
@@ -57,7 +57,7 @@ fn spacing_of(design: Design) -> SpacingMap {
       :direction | :plain => continue
     }
 
-    (solid, faded) = (mark.reach() * 0.8, mark.reach() + 45.0)
+    (solid, faded) = (mark.reach() * 0.8, mark.reach() + 55.0)
     scales.paint(
       mark.line(),
       faded,

@@ -7,10 +7,10 @@ fn guide_with(marks: List<Mark>) -> Guide {
 
 test "broad and fine marks change the spacing under them, and not far away" {
   guide = guide_with([mark(:broad, "200,400 300,400"), mark(:fine, "600,400")])
-  expect guide.spacing(xy(250.0, 400.0)) == 33.0
+  expect guide.spacing(xy(250.0, 400.0)) == 32.0
   expect guide.spacing(xy(600.0, 400.0)) == 11.6
   expect guide.spacing(xy(450.0, 400.0)) == 20.0
-  expect 20.0 < guide.spacing(xy(250.0, 445.0)) < 33.0
+  expect 20.0 < guide.spacing(xy(250.0, 445.0)) < 32.0
 }
 
 test "a later mark paints over an earlier one" {

@@ -1,11 +1,11 @@
 // Gives the traced lines their width. Neighbors share out the space between them, so a stripe
 // swells where a gap opens, thins where it's crowded, and tapers to its tip.
-import ../rules/geometry { Disc, waist_allowance, widest_radius }
+import ../rules/geometry { Disc, distance_squared, waist_allowance, widest_radius }
 import ../rules/stripe { Dab, Stripe }
+import ../shapes/suit
 import ../shapes/vector { tenths }
 import ./guide { Guide }
-import ./sketch { Bead, End, Line, Sketch }
-import ./tracer { step }
+import ./sketch { Bead, End, Line, Sketch, step }
 
 // A stripe swells to fill a gap of up to this many spacings.
 const widest_gap = 1.35
@@ -19,11 +19,25 @@ const smoothing_passes = 10
 // One stripe for each line of the sketch.
 pub fn ink(sketch: Sketch, guide: Guide) -> List<Stripe> {
   tapers = sketch.lines.map(line => taper_of(line, guide))
-  List.filled_by(sketch.lines.size, number => {
-    line = sketch.lines[number]
+  var stripes = List<Stripe>()
+  for number, line in sketch.lines {
     radii = radii_of(sketch, guide, tapers, number)
-    Stripe { dabs: List.filled_by(radii.size, at => dab(line, at, radii[at])), seed: line.seed }
-  })
+    dabs = List.filled_by(radii.size, at => tucked_in(dab(line, at, radii[at]), stripes))
+    stripes.push(Stripe { dabs, seed: line.seed })
+  }
+
+  stripes
+}
+
+// Narrows a fork as it closes in, so that its blunt end is hidden inside its host.
+fn tucked_in(take dab: Dab, earlier: [Stripe]) -> Dab {
+  host = earlier[dab.host else return dab]
+  beside = host.dabs.min_by(other => distance_squared(other.ink.center, dab.ink.center))
+    else panic("a host has dabs")
+  distance = F64(distance_squared(beside.ink.center, dab.ink.center)).sqrt()
+  dab.ink.radius =
+    (F64(beside.ink.radius) + distance * 0.3 - 2.2 * tenths).to_int_clamped(0, dab.ink.radius)
+  dab
 }
 
 fn dab(line: Line, at: Int, radius: F64) -> Dab {
@@ -47,9 +61,12 @@ fn taper_of(line: Line, guide: Guide) -> List<F64> {
 }
 
 fn fullness(end: End, steps_away: Int, taper_length: F64) -> F64 {
-  if end != :tip { return 1.0 }
   left = max(1.0 - F64(steps_away) * step / taper_length, 0.0)
-  max(1.0 - left * left, 0.02)
+  match end {
+    :edge => 1.0
+    :tip => max(1.0 - left * left, 0.02)
+    :fork(_, _) => 1.0 - 0.45 * left
+  }
 }
 
 fn radii_of(sketch: Sketch, guide: Guide, tapers: [List<F64>], number: Int) -> List<F64> {
@@ -60,7 +77,7 @@ fn radii_of(sketch: Sketch, guide: Guide, tapers: [List<F64>], number: Int) -> L
 
   limits = List.filled_by(
     points.size,
-    at => min(shares[at] * fullest, guide.room_at(points[at]) - plain_margin),
+    at => min(shares[at] * fullest, room_for(sketch.lines[number], at, guide)),
   )
   var radii = shares.map(share => share * F64(guide.style.boldness) / 100.0)
   for _ in 0..smoothing_passes {
@@ -68,6 +85,13 @@ fn radii_of(sketch: Sketch, guide: Guide, tapers: [List<F64>], number: Int) -> L
   }
 
   radii
+}
+
+// All ink keeps out of plain areas, and a stripe's ends and forks keep off the seams too.
+fn room_for(line: Line, at: Int, guide: Guide) -> F64 {
+  room = guide.room_at(line.points[at]) - plain_margin
+  if 0 < at < line.points.size - 1 and line.host_at(at) is none { return room }
+  min(room, suit.distance_to_seam(line.points[at]) - 1.0)
 }
 
 fn average_around(values: [F64], at: Int) -> F64 {

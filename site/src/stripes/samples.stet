@@ -15,7 +15,7 @@ pub const starter = Design {
     stroke(:direction, "575,612 620,604 664,614"),
     stroke(:direction, "168,575 225,580 285,596"),
     stroke(:direction, "872,190 848,245 850,305"),
-    stroke(:broad, "200,350 270,420", radius: 56),
+    stroke(:broad, "170,330 260,340 330,440 190,420", radius: 56),
     stroke(:fine, "620,590 620,700", radius: 46),
     stroke(:fine, "222,610 222,700", radius: 46),
     stroke(:fine, "825,160 870,280", radius: 46),

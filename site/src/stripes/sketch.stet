@@ -2,6 +2,12 @@
 import ../rules/grid { Grid }
 import ../shapes/vector { Vector, tenths }
 
+// How far it is from each point of a line to the next.
+pub const step = 4.0
+
+// No line ends or forks nearer than this to a seam.
+pub const seam_margin = 7.0
+
 pub type End = edge | tip | fork(host: Int, length: Int)
 
 // A fork's `length` is how many of the line's points are in the bend that joins its host.

@@ -1,24 +1,26 @@
 // Traces evenly spaced lines through the flow, after Jobard and Lefer (1997). Each line is seeded
 // in a gap beside an earlier one, and runs both ways until it's crowded or leaves the cloth.
+import random
 import ../rules/stripe { leaves_gap }
 import ../shapes/curves { heading_at }
 import ../shapes/suit
 import ../shapes/vector { Vector }
 import ./field { corners }
+import ./forks { bend_into }
 import ./guide { Guide, depth_at }
-import ./sketch { End, Line, Sketch }
-
-pub const step = 4.0
+import ./sketch { End, Line, Sketch, seam_margin, step }
 
 // A line ends when it comes within this share of the spacing of another.
 const crowding = 0.56
+
+// From this share of the spacing inward, it may fork instead.
+const forking_range = 0.72
 
 // The cosine of the sharpest turn that a line takes in one step, as at the eye of a whorl.
 const sharpest_turn = 0.88
 
 const most_steps = 500
 const plain_margin = 5.0
-const seam_margin = 7.0
 
 // One half of a line, in order from beside its seed.
 data Arm { points: List<Vector>, end: End }
@@ -87,6 +89,7 @@ fn grow(
   first_heading: Vector,
   other_arm: [Vector],
 ) -> Arm {
+  may_fork = wants_to_fork(seed + first_heading, guide)
   var points = List<Vector>(), place = seed, heading = first_heading
   while points.size < most_steps {
     // The heading halfway through the step keeps a curve from drifting outward.
@@ -98,12 +101,26 @@ fn grow(
     spacing = guide.spacing(place)
     if is_off_the_cloth(place, spacing) { return Arm { points, end: :edge } }
     if guide.room_at(place) < plain_margin { break }
-    if sketch.nearest(place, spacing * crowding) is not none { break }
     if comes_round_to_itself(place, points, other_arm, spacing * crowding) { break }
+    neighbor = sketch.nearest(place, spacing * forking_range)
+    if neighbor is some(bead) and bead.place.distance_to(place) < spacing * crowding { break }
     points.push(place)
+
+    if may_fork
+        and neighbor is some(host)
+        and bend_into(host, place, heading, sketch, guide) is some(bend) {
+      return Arm { points: points + bend, end: :fork(host.line, bend.size) }
+    }
   }
 
   Arm { points, end: :tip }
+}
+
+// The choice goes by the place, so a stripe that hasn't moved makes the same one each time.
+fn wants_to_fork(place: Vector, guide: Guide) -> Bool {
+  point = place.point()
+  var rng = random.stream(guide.style.seed, point.x * 10_000 + point.y)
+  rng.below(100) < guide.style.forking
 }
 
 // A line runs a little past the outline, so that its blunt end is trimmed away.
@@ -122,7 +139,7 @@ fn comes_round_to_itself(place: Vector, arm: [Vector], other_arm: [Vector], limi
 
 // Pulls an arm back until it doesn't end at a seam. It's none if nothing would be left.
 fn kept_off_seams(take arm: Arm) -> Arm? {
-  while suit.is_near_seam(try arm.points.last(), seam_margin) {
+  while suit.distance_to_seam(try arm.points.last()) < seam_margin {
     _ = arm.points.pop()
     arm.end = :tip
   }
