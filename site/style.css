@@ -1,13 +1,202 @@
 @import "stet/look";
 
-@palette { color: #c2571a; gray: warm }
+@palette { color: #b8470f; gray: warm }
 
-.mat {
-  background: #24493f;
+:root {
+  --radius: 10px;
+  --font-heading: "Iowan Old Style", "Palatino Linotype", Palatino, Georgia, "Liberation Serif", serif;
+  --paper: light-dark(#f4eddd, #1c1a17);
+
+  /* How tall a picture can be and still fit under the masthead. */
+  --stage-height: max(100dvh - 7rem, 22rem);
 }
 
-.mat canvas {
+html,
+body {
+  background: var(--paper);
+}
+
+.page {
+  max-width: 100rem;
+  margin-inline: auto;
+  padding: 0 1.25rem 1.25rem;
+}
+
+.masthead {
+  display: flex;
+  flex-wrap: wrap;
+  align-items: center;
+  justify-content: space-between;
+  gap: 0.5rem 1.5rem;
+  min-height: 5.5rem;
+  padding-block: 0.75rem;
+}
+
+.masthead h1 {
+  font-size: 1.9rem;
+  line-height: 1.1;
+}
+
+.masthead p {
+  margin: 0;
+  color: var(--muted-foreground);
+}
+
+/* A picture, with its controls beside it. */
+.workspace {
+  display: grid;
+  grid-template-columns: minmax(0, 1fr) 22rem;
+  gap: 1.25rem;
+}
+
+.panel {
+  display: flex;
+  flex-direction: column;
+  gap: 0.9rem;
+  padding: 1rem;
+  border: 1px solid var(--border);
+  border-radius: 14px;
+  background: var(--card);
+}
+
+.panel section {
+  display: grid;
+  gap: 0.6rem;
+}
+
+.panel section + section {
+  padding-top: 0.9rem;
+  border-top: 1px solid var(--border);
+}
+
+.hint {
+  margin: 0;
+  color: var(--muted-foreground);
+  font-size: 0.875rem;
+}
+
+.buttons {
+  display: flex;
+  flex-wrap: wrap;
+  gap: 0.4rem;
+}
+
+.buttons > * {
+  flex: 1 1 auto;
+}
+
+.slider {
+  display: grid;
+  grid-template-columns: 5.5rem minmax(0, 1fr);
+  align-items: center;
+}
+
+/* The tools. src/art/workbench.stet has the same colors, for their marks. */
+.tool-direction { --tool: rgb(255 106 26) }
+.tool-broad { --tool: rgb(43 140 255) }
+.tool-fine { --tool: rgb(240 64 160) }
+.tool-plain { --tool: rgb(245 200 40) }
+.tool-eraser { --tool: rgb(225 30 30) }
+
+.tools {
+  display: grid;
+  grid-template-columns: repeat(5, 1fr);
+  gap: 0.25rem;
+}
+
+.tool {
+  display: grid;
+  justify-items: center;
+  gap: 0.3rem;
+  padding: 0.5rem 0 0.4rem;
+  border: 2px solid transparent;
+  border-radius: 10px;
+  font-size: 0.72rem;
+  font-weight: 500;
+}
+
+.tool svg {
+  box-sizing: content-box;
+  width: 1.2rem;
+  height: 1.2rem;
+  padding: 0.4rem;
+  border-radius: 50%;
+  background: color-mix(in srgb, var(--tool) 32%, transparent);
+}
+
+.tool:hover {
+  background: var(--muted);
+}
+
+.tool[aria-pressed="true"] {
+  border-color: var(--tool);
+  background: color-mix(in srgb, var(--tool) 10%, transparent);
+}
+
+/* The cutting mat. */
+.mat {
+  display: grid;
+  place-items: center;
+  overflow: hidden;
+  border-radius: 14px;
+  background:
+    radial-gradient(ellipse at 50% 45%, rgb(255 255 255 / 0.13), transparent 70%),
+    linear-gradient(rgb(255 255 255 / 0.07) 1px, transparent 1px) center / 32px 32px,
+    linear-gradient(90deg, rgb(255 255 255 / 0.07) 1px, transparent 1px) center / 32px 32px,
+    #27584a;
+}
+
+.sheet {
+  position: relative;
+  width: min(100%, var(--stage-height) * 1.25);
+}
+
+.sheet canvas {
   display: block;
-  width: 900px;
+  width: 100%;
   aspect-ratio: 5 / 4;
+}
+
+#suit {
+  cursor: crosshair;
+  touch-action: none;
+}
+
+.cursor {
+  position: absolute;
+  aspect-ratio: 1;
+  border: 2px solid var(--tool);
+  border-radius: 50%;
+  box-shadow: 0 0 0 1px white;
+  translate: -50% -50%;
+  pointer-events: none;
+}
+
+.invitation {
+  position: absolute;
+  top: 46%;
+  left: 40%;
+  width: max-content;
+  max-width: 50%;
+  margin: 0;
+  color: #5c5140;
+  font: italic clamp(0.9rem, 1.8vw, 1.4rem) var(--font-heading);
+  text-align: center;
+  translate: -50% -50%;
+  pointer-events: none;
+}
+
+@media (width < 56rem) {
+  .page {
+    padding-inline: 0.75rem;
+  }
+
+  .masthead h1 {
+    font-size: 1.5rem;
+  }
+
+  .workspace {
+    grid-template-columns: minmax(0, 1fr);
+    gap: 0.75rem;
+  }
 }

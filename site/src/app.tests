@@ -1,10 +1,111 @@
 import test_tabs { css, open_tab }
+import ./helpers {
+  inks, move_along, on_screen, open_with, saved_design, start_stroke, stroke, suit, upright,
+}
+import ./shapes/vector { xy }
+import ./stripes/design { Brush, Design, mark }
 
 with test_tabs
 
-test "a stripe runs along the starter's first direction line" {
-  tab = open_tab("/")
-  scale = tab.bounding_box(css("canvas")).width / 1000.0
-  expect tab.color_at(css("canvas"), 516.0 * scale, 420.0 * scale).r < 70
-  expect tab.color_at(css("canvas"), 530.0 * scale, 420.0 * scale).r > 200
+const invitation = "Drag a direction line across the suit"
+
+test "one line on a blank suit stripes all of it that way" {
+  tab = open_with(upright())
+  tab.click("Show my marks")
+  expect inks(tab, "400,380 415,380 431,380 246,380 261,380") == "#.##."
+  expect not tab.is_visible(invitation)
+
+  tab.click("Blank suit")
+  expect inks(tab, "400,380 415,380 431,380 246,380 261,380") == "....."
+  expect tab.is_visible(invitation)
+
+  stroke(tab, "300,380 400,380 500,380")
+  expect inks(tab, "200,380 600,380 600,395 600,411 200,349") == "##.##"
+}
+
+test "the plain brush keeps stripes out, until its mark is erased" {
+  tab = open_with(upright())
+  tab.click("Show my marks")
+  tab.click("Plain")
+  stroke(tab, "246,360 308,360")
+  expect inks(tab, "246,360 277,330 308,390 277,480") == "...#"
+
+  tab.click("Erase")
+  stroke(tab, "277,360")
+  tab.click("Direction")
+  expect inks(tab, "246,360 277,330 308,390 277,480") == "####"
+  expect saved_design(tab) == upright()
+}
+
+test "a mark has the brush and the size that were chosen" {
+  tab = open_with(upright())
+  expect tab.is_disabled("Brush size")
+  tab.click("Broad")
+  tab.type("Brush size", "20")
+  stroke(tab, "200,400")
+  tab.click("Fine")
+  stroke(tab, "600,400 600,500")
+  expect saved_design(tab).marks[1..]
+    == [mark(:broad, "200,400", radius: 20), mark(:fine, "600,400 600,500", radius: 20)]
+}
+
+test "a click isn't a direction, and erasing bare cloth does nothing" {
+  tab = open_with(upright())
+  stroke(tab, "200,400")
+  expect tab.is_visible("A direction needs a line, so keep pressing and drag.")
+  tab.click("Erase")
+  stroke(tab, "200,400")
+  expect saved_design(tab) == upright() and tab.is_disabled("Undo")
+}
+
+test "a stroke that runs off the mat ends at its edge" {
+  tab = open_with(upright())
+  stroke(tab, "900,400 1100,400")
+  expect saved_design(tab).marks[1].line() == [xy(900.0, 400.0), xy(1000.0, 400.0)]
+}
+
+test "a second finger is ignored, and a touch that's canceled leaves no mark" {
+  tab = open_with(upright())
+  (from, to, other) = (
+    on_screen(tab, xy(200.0, 400.0)),
+    on_screen(tab, xy(300.0, 400.0)),
+    on_screen(tab, xy(600.0, 300.0)),
+  )
+  tab.finger_down(suit, from.x, from.y)
+  tab.finger_down(suit, other.x, other.y, finger: 2)
+  tab.finger_move(suit, other.x, other.y + 50.0, finger: 2)
+  tab.finger_up(finger: 2)
+  tab.finger_move(suit, to.x, to.y)
+  tab.finger_up()
+  line = saved_design(tab).marks[1].line()
+  expect line.first() == xy(200.0, 400.0) and line.last() == xy(300.0, 400.0)
+  expect line.all(place => place.y == 400.0)
+
+  tab.finger_down(suit, other.x, other.y)
+  tab.finger_move(suit, to.x, to.y)
+  tab.cancel_touch()
+  expect saved_design(tab).marks.size == 2
+}
+
+test "Undo and Redo go a stroke at a time, and the design outlasts a reload" {
+  tab = open_with(upright())
+  stroke(tab, "200,300 300,400")
+  tab.click("Blank suit")
+  tab.click("Undo")
+  expect saved_design(tab).marks.size == 2
+  tab.click("Undo")
+  expect saved_design(tab) == upright() and tab.is_disabled("Undo")
+  tab.click("Redo")
+  tab.click("Redo")
+  expect tab.is_disabled("Redo") and tab.is_disabled("Blank suit")
+  tab.reload()
+  expect tab.is_visible(invitation)
+}
+
+test "Undo can't wipe out another tab's stroke" {
+  first = open_with(upright())
+  stroke(first, "200,300 300,400")
+  second = open_tab("/")
+  stroke(second, "600,300 600,400")
+  expect first.is_disabled("Undo") and saved_design(first).marks.size == 3
 }

@@ -8,7 +8,7 @@ import ./pen { Pen }
 pub const cloth_color = "#f7f2e6"
 pub const ink_color = "#1b1917"
 const hem_color = "#3a342c"
-const thread_color = "#d9822b"
+const thread_color = "#17a398"
 const shadow = "70 52 28"
 
 pub const face_center = xy(688.0, 296.0)

@@ -51,6 +51,11 @@ pub fn Pen.line(self, line: [Vector], color: Str, width: F64) {
   @stroke(color, width)
 }
 
+// A line that may be a single point, which a canvas would otherwise leave out.
+pub fn Pen.trail(self, line: [Vector], color: Str, width: F64) {
+  if line is [only] { @dot(only, width / 2.0, color) } else { @line(line, color, width) }
+}
+
 pub fn Pen.lines(self, lines: [List<Vector>], color: Str, width: F64) {
   @context.begin_path()
   for line in lines { @add(line) }

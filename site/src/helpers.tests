@@ -1,0 +1,71 @@
+// Steps that the page tests share. Places are in the cloth's own pixels, from 0,0 to 1000,800.
+import json
+import test_tabs { BrowserTab, TestColor, css, open_tab, wait }
+import ./shapes/curves { points }
+import ./shapes/vector { Vector, xy }
+import ./stripes/design { Design, Style, mark }
+
+pub const suit = css("#suit")
+
+// Upright stripes, 30.8 apart, with one through the middle of x = 400.
+pub fn upright() -> Design {
+  Design {
+    marks: [mark(:direction, "400,300 400,400 400,500")],
+    style: Style { spacing: 30, waviness: 0 },
+  }
+}
+
+pub fn open_with(design: Design) -> BrowserTab {
+  tab = open_tab("/")
+  tab.store(:local, "design", json.encode(design))
+  tab.reload()
+  tab
+}
+
+pub fn saved_design(tab: BrowserTab) -> Design {
+  json.decode<Design>(tab.stored(:local, "design") else panic("nothing has been saved"))
+}
+
+pub fn on_screen(tab: BrowserTab, place: Vector) -> Vector {
+  place * (tab.bounding_box(css(".sheet canvas")).width / 1000.0)
+}
+
+pub fn move_along(tab: BrowserTab, line: Str) {
+  for place in points(line) {
+    at = on_screen(tab, place)
+    tab.point_at(suit, at.x, at.y)
+  }
+}
+
+// Presses at the first point and moves through the rest, without letting go.
+pub fn start_stroke(tab: BrowserTab, line: Str) {
+  move_along(tab, line.cut(' ').0)
+  tab.pointer_down()
+  move_along(tab, line)
+}
+
+pub fn stroke(tab: BrowserTab, line: Str) {
+  start_stroke(tab, line)
+  tab.pointer_up()
+}
+
+pub fn color(tab: BrowserTab, x: F64, y: F64) -> TestColor {
+  at = on_screen(tab, xy(x, y))
+  tab.color_at(css(".sheet canvas"), at.x, at.y)
+}
+
+// Reads each place back from the canvas, as # for black, . for white and ? for anything else.
+pub fn inks(tab: BrowserTab, places: Str) -> Text {
+  points(places)
+    .map(place => {
+      TestColor { r, g, b, a } = color(tab, place.x, place.y)
+      if a == 255 and max(r, max(g, b)) < 80 {
+        "#"
+      } else if min(r, min(g, b)) > 180 {
+        "."
+      } else {
+        "?"
+      }
+    })
+    .join("")
+}

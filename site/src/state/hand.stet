@@ -1,0 +1,66 @@
+// The tool that's in the keeper's hand, and the stroke that's being made with it.
+import widgets/toasts
+import ../shapes/curves { length_of }
+import ../shapes/vector { Vector }
+import ../stripes/design { Brush, BrushRadius, Mark, Spot }
+import ./studio
+
+// A direction that's shorter than this was probably meant as a click.
+const shortest_direction = 14.0
+
+// Leaving out smaller moves steadies the line.
+const shortest_move = 7.0
+
+pub table Tool | label: Str  | brush: Brush? | hint: Str {
+  direction    | "Direction" | :direction    | "Drag a line the way the stripes should run."
+  broad        | "Broad"     | :broad        | "Paint where the stripes should be wide and far apart."
+  fine         | "Fine"      | :fine         | "Paint where the stripes should be thin and close together."
+  plain        | "Plain"     | :plain        | "Paint where no stripe may go."
+  eraser       | "Erase"     | none          | "Click one of your marks to take it off."
+}
+
+pub var tool = Tool.direction
+pub var radius: BrushRadius = 40
+
+// Where the tool is, while it's over the mat.
+pub var place: Vector? = none
+
+// The stroke that hasn't been finished yet.
+pub var wet_mark: Mark? = none
+
+pub live mark_to_erase = if @tool == :eraser and @place is some(place) {
+  studio.design.mark_at(place)
+} else {
+  none
+}
+
+pub fn pick_up(chosen: Tool) { @tool = chosen }
+pub fn set_radius(chosen: BrushRadius) { @radius = chosen }
+
+pub fn press(at: Vector) {
+  @place = at
+  if @tool.brush is some(brush) {
+    @wet_mark = Mark { brush, radius: @radius, spots: [Spot.near(at)] }
+  } else if @mark_to_erase is some(position) {
+    studio.remove_mark(position)
+  }
+}
+
+pub fn move_to(at: Vector) {
+  @place = at
+  if edit @wet_mark is some(mark) and mark.line().last() is some(last) {
+    if last.distance_to(at) >= shortest_move { mark.spots.push(Spot.near(at)) }
+  }
+}
+
+pub fn lift() {
+  mark = @wet_mark.take() else return
+  if mark.brush == :direction and length_of(mark.line()) < shortest_direction {
+    toasts.show("A direction needs a line, so keep pressing and drag.")
+  } else {
+    studio.add_mark(mark)
+  }
+}
+
+pub fn drop_stroke() { @wet_mark = none }
+pub fn move_away() { @place = none }

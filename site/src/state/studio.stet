@@ -1,0 +1,42 @@
+// The design that's on the suit, and its history.
+import storage
+import extra/undo
+import ../stripes/design { Design, Mark }
+import ../stripes/grow { coat_for }
+import ../stripes/samples
+
+// Undo would wipe out whatever another tab has just done, so that ends the history.
+live saved = storage.slot("design", samples.starter, on.outside_change: @history.clear())
+var history = undo.History<Design>.new(max_steps: 200)
+
+pub live design = @saved.value
+pub live coat = coat_for(@design)
+pub live can_undo = @history.can_undo()
+pub live can_redo = @history.can_redo()
+
+// Changes the design, as one step of its history.
+pub fn wear(changed: Design) {
+  if changed == @saved.value { return }
+  @history.record(@saved.value)
+  @saved.set(changed)
+}
+
+pub fn add_mark(mark: Mark) { wear(Design { ..@design, marks: @design.marks + [mark] }) }
+
+pub fn remove_mark(position: Int) {
+  var changed = copy @design
+  _ = changed.marks.remove(position)
+  wear(changed)
+}
+
+pub fn clear() { wear(Design { ..@design, marks: [] }) }
+
+pub fn step_back() {
+  var earlier = copy @saved.value
+  if @history.undo(edit earlier) { @saved.set(earlier) }
+}
+
+pub fn step_forward() {
+  var later = copy @saved.value
+  if @history.redo(edit later) { @saved.set(later) }
+}
