@@ -91,6 +91,11 @@ body {
   align-items: center;
 }
 
+.tally {
+  margin: 0;
+  font: 600 1.15rem var(--font-heading);
+}
+
 /* The tools. src/art/workbench.stet has the same colors, for their marks. */
 .tool-direction { --tool: rgb(255 106 26) }
 .tool-broad { --tool: rgb(43 140 255) }

@@ -3,7 +3,9 @@ import ./helpers {
   inks, move_along, on_screen, open_with, saved_design, start_stroke, stroke, suit, upright,
 }
 import ./shapes/vector { xy }
-import ./stripes/design { Brush, Design, mark }
+import ./stripes/design { Design, Style, mark }
+import ./stripes/grow { coat_for }
+import ./stripes/samples
 
 with test_tabs
 
@@ -108,4 +110,38 @@ test "Undo can't wipe out another tab's stroke" {
   second = open_tab("/")
   stroke(second, "600,300 600,400")
   expect first.is_disabled("Undo") and saved_design(first).marks.size == 3
+}
+
+test "a slider's whole drag is one step to undo" {
+  tab = open_with(upright())
+  tab.click("Show my marks")
+  tab.type("Spacing", "40")
+  tab.press("enter")
+  expect inks(tab, "400,380 420,380 441,380 461,380 482,380") == "#.#.#"
+  tab.click("Undo")
+  expect inks(tab, "400,330 415,330 431,330 446,330 462,330") == "#.#.#"
+  expect tab.value("Spacing") == "30" and tab.is_disabled("Undo")
+}
+
+test "each slider sets its own part of the style" {
+  tab = open_with(upright())
+  for (slider, amount) in [
+    ("Spacing", "48"), ("Boldness", "25"), ("Forking", "7"), ("Waviness", "100"),
+  ] {
+    tab.type(slider, amount)
+  }
+
+  tab.click("Same marks, new stripes")
+  expect saved_design(tab).style
+    == Style { spacing: 48, boldness: 25, forking: 7, waviness: 100, seed: 2 }
+}
+
+test "the tally counts the stripes and their forks" {
+  tab = open_tab("/")
+  stripes = coat_for(samples.starter).stripes
+  forks = stripes.count(stripe => stripe.dabs[0].host is not none)
+    + stripes.count(stripe => stripe.dabs[stripe.dabs.size - 1].host is not none)
+  expect forks > 1 and tab.texts(css(".tally")) == ["{stripes.size} stripes, {forks} forks"]
+  tab.click("Blank suit")
+  expect tab.texts(css(".tally")) == ["0 stripes, 0 forks"]
 }

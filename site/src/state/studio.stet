@@ -1,7 +1,7 @@
 // The design that's on the suit, and its history.
 import storage
 import extra/undo
-import ../stripes/design { Design, Mark }
+import ../stripes/design { Design, Mark, Style }
 import ../stripes/grow { coat_for }
 import ../stripes/samples
 
@@ -9,13 +9,17 @@ import ../stripes/samples
 live saved = storage.slot("design", samples.starter, on.outside_change: @history.clear())
 var history = undo.History<Design>.new(max_steps: 200)
 
-pub live design = @saved.value
+// While a slider is held its style is only being tried on, so that the drag is one step to undo.
+var trial_style: Style? = none
+
+pub live design = Design { marks: @saved.value.marks, style: @trial_style else @saved.value.style }
 pub live coat = coat_for(@design)
 pub live can_undo = @history.can_undo()
 pub live can_redo = @history.can_redo()
 
 // Changes the design, as one step of its history.
 pub fn wear(changed: Design) {
+  @trial_style = none
   if changed == @saved.value { return }
   @history.record(@saved.value)
   @saved.set(changed)
@@ -31,12 +35,22 @@ pub fn remove_mark(position: Int) {
 
 pub fn clear() { wear(Design { ..@design, marks: [] }) }
 
+pub fn try_style(style: Style) { @trial_style = style }
+pub fn keep_style() { wear(@design) }
+
+// The same marks, with other ripples and forks.
+pub fn shuffle() {
+  wear(Design { ..@design, style: Style { ..@design.style, seed: @design.style.seed +% 1 } })
+}
+
 pub fn step_back() {
+  @trial_style = none
   var earlier = copy @saved.value
   if @history.undo(edit earlier) { @saved.set(earlier) }
 }
 
 pub fn step_forward() {
+  @trial_style = none
   var later = copy @saved.value
   if @history.redo(edit later) { @saved.set(later) }
 }

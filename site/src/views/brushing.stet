@@ -2,6 +2,7 @@
 import icons { Icon }
 import ../state/hand { Tool }
 import ../state/studio
+import ../stripes/design { Style }
 import ./mat { Mat }
 
 var shows_marks = true
@@ -11,7 +12,9 @@ pub view Brushing() {
     <Mat shows_marks={@shows_marks}/>
     <aside class="panel">
       <Tools/>
+      <Styling/>
       <section>
+        <Tally/>
         <label class="check">
           <input type="checkbox" role="switch" checked={edit @shows_marks}/>"Show my marks"
         </label>
@@ -34,17 +37,14 @@ view Tools() {
       }
     </div>
     <p class="hint">{hand.tool.hint}</p>
-    <label class="slider">
-      "Brush size"
-      <input
-        type="range"
-        min="12"
-        max="56"
-        disabled={hand.tool is :direction | :eraser}
-        value={hand.radius}
-        on.input={hand.set_radius(value)}
-      />
-    </label>
+    <Slider
+      label="Brush size"
+      low={12}
+      high={56}
+      amount={hand.radius}
+      is_disabled={hand.tool is :direction | :eraser}
+      on.slide={hand.set_radius(value)}
+    />
     <div class="buttons">
       <button disabled={not studio.can_undo} on.click={studio.step_back()}>
         <Icon name={icons.undo_2}/>"Undo"
@@ -57,6 +57,75 @@ view Tools() {
       </button>
     </div>
   </section>
+}
+
+view Styling() {
+  live style = studio.design.style
+
+  <section aria-label="The stripes" on.change={studio.keep_style()}>
+    <Slider
+      label="Spacing"
+      low={18}
+      high={48}
+      amount={@style.spacing}
+      on.slide={studio.try_style(Style { ..@style, spacing: value })}
+    />
+    <Slider
+      label="Boldness"
+      low={25}
+      high={75}
+      amount={@style.boldness}
+      on.slide={studio.try_style(Style { ..@style, boldness: value })}
+    />
+    <Slider
+      label="Forking"
+      low={0}
+      high={100}
+      amount={@style.forking}
+      on.slide={studio.try_style(Style { ..@style, forking: value })}
+    />
+    <Slider
+      label="Waviness"
+      low={0}
+      high={100}
+      amount={@style.waviness}
+      on.slide={studio.try_style(Style { ..@style, waviness: value })}
+    />
+    <button disabled={studio.design.is_blank()} on.click={studio.shuffle()}>
+      <Icon name={icons.dices}/>"Same marks, new stripes"
+    </button>
+  </section>
+}
+
+view Slider(
+  label: Str,
+  low: Int,
+  high: Int,
+  amount: Int,
+  is_disabled: Bool = false,
+  on.slide: Int,
+) {
+  <div class="slider">
+    <span aria-hidden="true">{label}</span>
+    <input
+      type="range"
+      aria-label={label}
+      min={low}
+      max={high}
+      disabled={is_disabled}
+      value={amount}
+      on.input={on.slide(value)}
+    />
+  </div>
+}
+
+view Tally() {
+  live stripes = studio.coat.stripes.size
+  live forks = studio.coat.stripes.sum(stripe => stripe.fork_count())
+
+  <p class="tally" role="status">
+    "{@stripes.with_noun("stripe", "stripes")}, {@forks.with_noun("fork", "forks")}"
+  </p>
 }
 
 fn icon_of(tool: Tool) -> icons.Drawing {
