@@ -1,4 +1,4 @@
-import test_tabs { css, open_tab }
+import test_tabs { css, open_tab, wait }
 import ./helpers {
   inks, move_along, on_screen, open_with, saved_design, start_stroke, stroke, suit, upright,
 }
@@ -144,4 +144,33 @@ test "the tally counts the stripes and their forks" {
   expect forks > 1 and tab.texts(css(".tally")) == ["{stripes.size} stripes, {forks} forks"]
   tab.click("Blank suit")
   expect tab.texts(css(".tally")) == ["0 stripes, 0 forks"]
+}
+
+test "stripes grow outward from the first one" {
+  tab = open_with(upright())
+  tab.set_reduced_motion(false)
+  tab.set_frame_rate(10)
+  tab.click("Show my marks")
+  tab.click("Same marks, new stripes")
+  expect inks(tab, "400,380 154,440") == ".."
+  wait(350ms)
+  expect inks(tab, "400,380 154,440") == "#."
+  wait(1s)
+  expect inks(tab, "400,380 154,440") == "##"
+}
+
+test "the stripes give way to needles only while a direction is being drawn" {
+  tab = open_with(upright())
+  start_stroke(tab, "600,380 600,480")
+  expect inks(tab, "246,362 250,350 250,357 257,350") == ".##."
+  tab.pointer_up()
+  expect inks(tab, "246,362") == "#"
+}
+
+test "the first stripe's start is ringed at the local spacing" {
+  tab = open_with(upright())
+  tab.click("Show my marks")
+  expect inks(tab, "400,400 400,370 400,360") == "###"
+  tab.click("Show the gap where each stripe started")
+  expect inks(tab, "400,400 400,370 400,360") == "??#"
 }

@@ -1,6 +1,6 @@
 // Steps that the page tests share. Places are in the cloth's own pixels, from 0,0 to 1000,800.
 import json
-import test_tabs { BrowserTab, TestColor, css, open_tab, wait }
+import test_tabs { BrowserTab, TestColor, css, open_blank_tab }
 import ./shapes/curves { points }
 import ./shapes/vector { Vector, xy }
 import ./stripes/design { Design, Style, mark }
@@ -15,8 +15,11 @@ pub fn upright() -> Design {
   }
 }
 
+// Motion is reduced, so that stripes appear at once.
 pub fn open_with(design: Design) -> BrowserTab {
-  tab = open_tab("/")
+  tab = open_blank_tab()
+  tab.set_reduced_motion(true)
+  tab.visit("/")
   tab.store(:local, "design", json.encode(design))
   tab.reload()
   tab

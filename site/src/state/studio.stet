@@ -5,6 +5,8 @@ import ../stripes/design { Design, Mark, Style }
 import ../stripes/grow { coat_for }
 import ../stripes/samples
 
+const growing_ms = 900.0
+
 // Undo would wipe out whatever another tab has just done, so that ends the history.
 live saved = storage.slot("design", samples.starter, on.outside_change: @history.clear())
 var history = undo.History<Design>.new(max_steps: 200)
@@ -16,6 +18,17 @@ pub live design = Design { marks: @saved.value.marks, style: @trial_style else @
 pub live coat = coat_for(@design)
 pub live can_undo = @history.can_undo()
 pub live can_redo = @history.can_redo()
+
+// How far the stripes have grown since the marks last changed, from 0 to 1.
+pub var growth = 0.0
+
+task grow {
+  restart on @design.marks, @design.style.seed
+
+  @growth = if Window.matches_media("(prefers-reduced-motion: reduce)") { 1.0 } else { 0.0 }
+  start = await Window.next_frame()
+  while @growth < 1.0 { @growth = min((await Window.next_frame() - start) / growing_ms, 1.0) }
+}
 
 // Changes the design, as one step of its history.
 pub fn wear(changed: Design) {

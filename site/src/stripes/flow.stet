@@ -33,6 +33,12 @@ pub fn Flow.of(design: Design) -> Flow {
   }
 }
 
+// The blend of these direction lines at a few places, which is quick enough to follow a stroke.
+pub fn headings_at(places: [Vector], directions: [Mark]) -> List<Vector> {
+  samples = directions.flat_map(samples_of)
+  places.map(place => Vector.at_angle(blend(samples, place).angle() / 2.0))
+}
+
 fn samples_of(mark: Mark) -> List<Sample> {
   line = resampled(mark.line(), sample_spacing)
   List.filled_by(line.size, at => {

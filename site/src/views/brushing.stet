@@ -6,17 +6,21 @@ import ../stripes/design { Style }
 import ./mat { Mat }
 
 var shows_marks = true
+var shows_starts = false
 
 pub view Brushing() {
   <div class="workspace">
-    <Mat shows_marks={@shows_marks}/>
+    <Mat shows_marks={@shows_marks} shows_starts={@shows_starts}/>
     <aside class="panel">
       <Tools/>
       <Styling/>
       <section>
         <Tally/>
-        <label class="check">
+        <label>
           <input type="checkbox" role="switch" checked={edit @shows_marks}/>"Show my marks"
+        </label>
+        <label>
+          <input type="checkbox" role="switch" checked={edit @shows_starts}/>"Show the gap where each stripe started"
         </label>
       </section>
     </aside>

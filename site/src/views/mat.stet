@@ -7,7 +7,7 @@ import ../state/hand
 import ../state/screen
 import ../state/studio
 
-pub view Mat(shows_marks: Bool) {
+pub view Mat(shows_marks: Bool, shows_starts: Bool) {
   var canvas: HTMLCanvasElement? = none
 
   // The pointer that's making a stroke. Any other finger is ignored until it's lifted.
@@ -19,13 +19,14 @@ pub view Mat(shows_marks: Bool) {
     wet: hand.wet_mark,
     doomed: hand.mark_to_erase,
     are_shown: shows_marks or hand.tool == :eraser,
+    shows_starts,
   }
 
   task paint {
-    restart on @canvas is none, @marks, screen.size
+    restart on @canvas is none, @marks, studio.growth, screen.size
 
     element = @canvas else return
-    workbench.draw(Pen.on(element, xy(width, height)), studio.coat, @marks)
+    workbench.draw(Pen.on(element, xy(width, height)), studio.coat, studio.growth, @marks)
   }
 
   fn press(event: PointerEvent) {
