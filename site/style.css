@@ -42,6 +42,44 @@ body {
   color: var(--muted-foreground);
 }
 
+.masthead [role="tablist"] {
+  gap: 0.25rem;
+  padding: 0.25rem;
+  border: 1px solid var(--border);
+  border-radius: 2rem;
+  background: var(--card);
+  box-shadow: none;
+}
+
+.masthead [role="tab"] {
+  gap: 0.5rem;
+  margin: 0;
+  padding: 0.5rem 1.3rem 0.5rem 0.7rem;
+  border: 0;
+  border-radius: 2rem;
+  font-size: 1rem;
+  box-shadow: none;
+}
+
+.masthead [role="tab"][aria-selected="true"] {
+  background: var(--foreground);
+  color: var(--background);
+}
+
+.numeral {
+  display: inline-grid;
+  place-items: center;
+  width: 1.5rem;
+  height: 1.5rem;
+  border: 1px solid;
+  border-radius: 50%;
+  font-size: 0.8rem;
+}
+
+[role="tabpanel"] {
+  padding: 0;
+}
+
 /* A picture, with its controls beside it. */
 .workspace {
   display: grid;
@@ -94,6 +132,30 @@ body {
 .tally {
   margin: 0;
   font: 600 1.15rem var(--font-heading);
+}
+
+.seams {
+  display: grid;
+  gap: 0.15rem;
+  margin: 0;
+  padding: 0;
+  list-style: none;
+}
+
+.seams button {
+  display: flex;
+  justify-content: space-between;
+  width: 100%;
+  padding: 0.55rem 0.6rem;
+  border-radius: 8px;
+}
+
+.seams button:hover {
+  background: var(--muted);
+}
+
+.seams button[aria-pressed="true"] {
+  background: rgb(255 106 26 / 0.22);
 }
 
 /* The tools. src/art/workbench.stet has the same colors, for their marks. */

@@ -1,5 +1,8 @@
+import widgets/tabs
 import widgets/toasts
+import ./state/steps { Step }
 import ./views/brushing { Brushing }
+import ./views/seams { Seams }
 
 view Page() {
   <div class="page">
@@ -8,8 +11,26 @@ view Page() {
         <h1>"Stripes for the Zebra Suit"</h1>
         <p>"The escape drill is today, and you're the zebra."</p>
       </hgroup>
+      <tabs.Tabs
+        id="steps"
+        aria-label="Steps"
+        items={Step.all}
+        selected={steps.current}
+        on.select={steps.go_to(value)}
+      >
+        view label(step) {
+          <span class="numeral" aria-hidden="true">"{Int(step) + 1}"</span>{step.label}
+        }
+      </tabs.Tabs>
     </header>
-    <main><Brushing/></main>
+    <main>
+      <tabs.Panel id="steps">
+        match steps.current {
+          :brush => <Brushing/>
+          :seams => <Seams/>
+        }
+      </tabs.Panel>
+    </main>
     <toasts.ToastList/>
   </div>
 }

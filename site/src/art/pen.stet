@@ -87,6 +87,14 @@ pub fn Pen.ring(self, center: Vector, radius: F64, color: Str, width: F64) {
   @stroke(color, width)
 }
 
+pub fn Pen.text(self, text: Str, center: Vector, size: F64, color: Str) {
+  @context.font = "italic {size}px Palatino, Georgia, 'Liberation Serif', serif"
+  @context.text_align = :center
+  @context.text_baseline = :middle
+  @context.fill_style = color
+  @context.fill_text(text, center.x, center.y)
+}
+
 // A soft oval of light or shadow. `rgb` is three numbers, such as "0 0 0".
 pub fn Pen.glow(self, center: Vector, radii: Vector, rgb: Str, strength: F64, tilt: F64 = 0.0) {
   @context.save()

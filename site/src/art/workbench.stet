@@ -28,7 +28,8 @@ table rgb_of(brush: Brush) -> Str {
   :plain     => "245 200 40"
 }
 
-const needle_places = List.filled_by(40 * 32, at => xy(F64(at % 40 * 25 + at / 40 % 2 * 12), F64(at / 40 * 25)))
+const needle_places = List
+  .filled_by(40 * 32, at => xy(F64(at % 40 * 25 + at / 40 % 2 * 12), F64(at / 40 * 25)))
   .filter(place => is_inside(place, suit.outline))
 
 // `growth` is how far the stripes have grown, from 0 to 1.

@@ -11,7 +11,9 @@ const growing_point = 7.0
 // band has no ink that the rules haven't allowed for.
 pub fn band_around(dabs: [Dab]) -> List<Vector> { narrowed_band(dabs, _ => 1.0) }
 
-pub fn bands_of(coat: Coat) -> List<List<Vector>> { coat.stripes.map(stripe => band_around(stripe.dabs)) }
+pub fn bands_of(coat: Coat) -> List<List<Vector>> {
+  coat.stripes.map(stripe => band_around(stripe.dabs))
+}
 
 // The coat part of the way through growing, from 0 to 1. The stripes start in the order that they
 // were traced, and each spreads both ways from its seed.
@@ -21,7 +23,10 @@ pub fn growing_bands(coat: Coat, progress: F64) -> List<List<Vector>> {
     start = 0.6 * F64(number) / F64(coat.stripes.size)
     longest_arm = F64(max(stripe.seed, stripe.dabs.size - stripe.seed))
     reach = ramp(progress, start, start + 0.4) * (longest_arm + growing_point)
-    narrowed_band(stripe.dabs, at => ((reach - F64((at - stripe.seed).abs())) / growing_point).clamp(0.0, 1.0))
+    narrowed_band(
+      stripe.dabs,
+      at => ((reach - F64((at - stripe.seed).abs())) / growing_point).clamp(0.0, 1.0),
+    )
   })
 }
 

@@ -4,6 +4,7 @@ import extra/undo
 import ../stripes/design { Design, Mark, Style }
 import ../stripes/grow { coat_for }
 import ../stripes/samples
+import ./screen
 
 const growing_ms = 900.0
 
@@ -25,9 +26,11 @@ pub var growth = 0.0
 task grow {
   restart on @design.marks, @design.style.seed
 
-  @growth = if Window.matches_media("(prefers-reduced-motion: reduce)") { 1.0 } else { 0.0 }
+  @growth = if screen.is_still() { 1.0 } else { 0.0 }
   start = await Window.next_frame()
-  while @growth < 1.0 { @growth = min((await Window.next_frame() - start) / growing_ms, 1.0) }
+  while @growth < 1.0 {
+    @growth = min((await Window.next_frame() - start) / growing_ms, 1.0)
+  }
 }
 
 // Changes the design, as one step of its history.

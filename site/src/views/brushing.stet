@@ -3,6 +3,7 @@ import icons { Icon }
 import ../state/hand { Tool }
 import ../state/studio
 import ../stripes/design { Style }
+import ./controls { Slider }
 import ./mat { Mat }
 
 var shows_marks = true
@@ -20,7 +21,8 @@ pub view Brushing() {
           <input type="checkbox" role="switch" checked={edit @shows_marks}/>"Show my marks"
         </label>
         <label>
-          <input type="checkbox" role="switch" checked={edit @shows_starts}/>"Show the gap where each stripe started"
+          <input type="checkbox" role="switch" checked={edit @shows_starts}/>
+          "Show the gap where each stripe started"
         </label>
       </section>
     </aside>
@@ -99,28 +101,6 @@ view Styling() {
       <Icon name={icons.dices}/>"Same marks, new stripes"
     </button>
   </section>
-}
-
-view Slider(
-  label: Str,
-  low: Int,
-  high: Int,
-  amount: Int,
-  is_disabled: Bool = false,
-  on.slide: Int,
-) {
-  <div class="slider">
-    <span aria-hidden="true">{label}</span>
-    <input
-      type="range"
-      aria-label={label}
-      min={low}
-      max={high}
-      disabled={is_disabled}
-      value={amount}
-      on.input={on.slide(value)}
-    />
-  </div>
 }
 
 view Tally() {

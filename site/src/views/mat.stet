@@ -6,6 +6,7 @@ import ../shapes/vector { Vector, height, width, xy }
 import ../state/hand
 import ../state/screen
 import ../state/studio
+import ./controls { place_of }
 
 pub view Mat(shows_marks: Bool, shows_starts: Bool) {
   var canvas: HTMLCanvasElement? = none
@@ -61,8 +62,6 @@ pub view Mat(shows_marks: Bool, shows_starts: Bool) {
     </div>
   </div>
 }
-
-fn place_of(event: PointerEvent) -> Vector { xy(event.x, event.y) * (width / event.width) }
 
 view Cursor(place: Vector) {
   live across = if hand.tool is :direction | :eraser { 16.0 } else { F64(hand.radius) * 2.0 }
