@@ -1,6 +1,8 @@
 // The suit, with the keeper inside. The keeper's own legs are the front ones, and the back ones are
 // stuffed, and ride on a roller skate.
 import ../shapes/curves { curve, points, resampled }
+import ../shapes/hide { Hide, below_the_hips }
+import ../shapes/pose { Stance }
 import ../shapes/suit
 import ../shapes/vector { Vector, xy }
 import ./pen { Pen }
@@ -61,6 +63,21 @@ pub fn draw(pen: Pen, draw_cloth: fn()) {
   pen.line(suit.outline, hem_color, 2.5)
   draw_features(pen)
   draw_keeper(pen)
+}
+
+// The costume on the move, with its far legs too.
+pub fn draw_worn(pen: Pen, hide: Hide, stance: Stance) {
+  far = pen.posed(stance.far)
+  far.inside(below_the_hips, () => {
+    draw_boot(far)
+    draw_skate(far)
+    far.fill(suit.outline, "#b5ab98")
+    far.inside(suit.outline, () => far.fill_all(hide.leg_bands, ink_color))
+    far.line(suit.outline, hem_color, 2.5)
+  })
+
+  near = pen.posed(stance.near)
+  draw(near, () => near.fill_all(hide.bands, ink_color))
 }
 
 fn draw_trimmings(pen: Pen) {

@@ -1,9 +1,11 @@
 // Drawing with lists of points, on a canvas.
 import browser
 import math { tau }
+import ../shapes/pose { Pose }
 import ../shapes/vector { Vector, xy }
 
-pub data Pen { context: CanvasRenderingContext2D }
+// Everything that a pen draws is bent into its pose.
+pub data Pen { context: CanvasRenderingContext2D, pose: Pose? = none }
 
 // Clears the canvas, and gives a pen for a picture of this size. The canvas gets as many pixels as
 // it has on the screen, so that its lines are sharp.
@@ -24,8 +26,15 @@ pub fn Pen.on(canvas: HTMLCanvasElement, size: Vector) -> Pen {
   Pen { context }
 }
 
+pub fn Pen.posed(self, pose: Pose) -> Pen { Pen { context: @context, pose } }
+
+fn Pen.place(self, point: Vector) -> Vector {
+  if @pose is some(pose) { pose.place(point) } else { point }
+}
+
 fn Pen.add(self, line: [Vector]) {
-  for at, point in line {
+  for at, unposed in line {
+    point = @place(unposed)
     if at == 0 { @context.move_to(point.x, point.y) } else { @context.line_to(point.x, point.y) }
   }
 }
@@ -68,22 +77,33 @@ pub fn Pen.dashes(self, line: [Vector], color: Str, width: F64, dash: F64 = 7.0)
   @context.set_line_dash(List<F64>())
 }
 
+// Dashes with square ends, which look like bands round a tail.
+pub fn Pen.rungs(self, line: [Vector], color: Str, width: F64, dash: F64) {
+  @context.line_cap = :butt
+  @dashes(line, color, width, dash: dash)
+  @context.line_cap = :round
+}
+
 fn Pen.stroke(self, color: Str, width: F64) {
   @context.stroke_style = color
   @context.line_width = width
   @context.stroke()
 }
 
-pub fn Pen.dot(self, center: Vector, radius: F64, color: Str) {
+fn Pen.circle(self, center: Vector, radius: F64) {
+  Vector { x, y } = @place(center)
   @context.begin_path()
-  @context.arc(center.x, center.y, radius, 0, tau)
+  @context.arc(x, y, radius, 0, tau)
+}
+
+pub fn Pen.dot(self, center: Vector, radius: F64, color: Str) {
+  @circle(center, radius)
   @context.fill_style = color
   @context.fill()
 }
 
 pub fn Pen.ring(self, center: Vector, radius: F64, color: Str, width: F64) {
-  @context.begin_path()
-  @context.arc(center.x, center.y, radius, 0, tau)
+  @circle(center, radius)
   @stroke(color, width)
 }
 
@@ -97,8 +117,9 @@ pub fn Pen.text(self, text: Str, center: Vector, size: F64, color: Str) {
 
 // A soft oval of light or shadow. `rgb` is three numbers, such as "0 0 0".
 pub fn Pen.glow(self, center: Vector, radii: Vector, rgb: Str, strength: F64, tilt: F64 = 0.0) {
+  Vector { x, y } = @place(center)
   @context.save()
-  @context.translate(center.x, center.y)
+  @context.translate(x, y)
   @context.rotate(tilt)
   @context.scale(radii.x, radii.y)
   fade = @context.create_radial_gradient(0, 0, 0, 0, 0, 1)
