@@ -111,8 +111,8 @@ fn draw_shading(pen: Pen) {
   pen.glow(xy(235.0, 345.0), xy(95.0, 62.0), "255 250 235", 0.22, tilt: -0.3)
   pen.glow(xy(450.0, 370.0), xy(110.0, 56.0), "255 250 235", 0.16)
   pen.glow(xy(625.0, 385.0), xy(48.0, 80.0), "255 250 235", 0.16, tilt: -0.3)
-  for width in [34.0, 18.0, 5.0] { pen.line(body, "rgb({shadow} / 0.11)", width) }
-  for width in [16.0, 6.0] { pen.lines(muscles, "rgb({shadow} / 0.12)", width) }
+  for width in [36.0, 24.0, 13.0, 4.0] { pen.line(body, "rgb({shadow} / 0.07)", width) }
+  for width in [22.0, 12.0, 4.0] { pen.lines(muscles, "rgb({shadow} / 0.045)", width) }
   for foot in [xy(619.0, 748.0), xy(220.0, 748.0)] {
     pen.glow(foot, xy(50.0, 42.0), "24 20 18", 1.0)
   }
