@@ -253,6 +253,29 @@ body {
   pointer-events: none;
 }
 
+/* The drill. */
+.drill {
+  display: grid;
+  grid-template-columns: minmax(0, 1fr);
+  gap: 0.75rem;
+}
+
+#paddock {
+  display: block;
+  width: 100%;
+  height: clamp(17rem, min(100dvh - 22rem, 60vw), 42rem);
+  border-radius: 14px;
+  background: linear-gradient(#7fb2c9, #fbdca2 50%, #d3bd72 50%, #9a9443 84%, #c79f6b 84%);
+}
+
+.report {
+  display: flex;
+  flex-wrap: wrap;
+  align-items: center;
+  justify-content: space-between;
+  gap: 0.5rem 1rem;
+}
+
 @media (width < 56rem) {
   .page {
     padding-inline: 0.75rem;

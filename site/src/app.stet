@@ -3,6 +3,7 @@ import widgets/toasts
 import ./state/steps { Step }
 import ./views/brushing { Brushing }
 import ./views/seams { Seams }
+import ./views/trotting { Trotting }
 
 view Page() {
   <div class="page">
@@ -28,6 +29,7 @@ view Page() {
         match steps.current {
           :brush => <Brushing/>
           :seams => <Seams/>
+          :trot => <Trotting/>
         }
       </tabs.Panel>
     </main>

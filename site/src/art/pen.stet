@@ -13,9 +13,10 @@ pub fn Pen.on(canvas: HTMLCanvasElement, size: Vector) -> Pen {
   density = min(window.device_pixel_ratio, 2.0)
   pixels = (F64(canvas.client_width) * density).to_int_clamped(1, 4096)
   scale = F64(pixels) / size.x
-  if canvas.width != pixels {
+  rows = (size.y * scale).round().to_int_clamped(1, 4096)
+  if canvas.width != pixels or canvas.height != rows {
     canvas.width = pixels
-    canvas.height = (size.y * scale).round()
+    canvas.height = rows
   }
 
   context = canvas.get_context("2d") else panic("the canvas has no 2D context")
@@ -113,6 +114,14 @@ pub fn Pen.text(self, text: Str, center: Vector, size: F64, color: Str) {
   @context.text_baseline = :middle
   @context.fill_style = color
   @context.fill_text(text, center.x, center.y)
+}
+
+// Fills a band across the picture, with colors that blend from its top to its bottom.
+pub fn Pen.wash(self, width: F64, top: F64, bottom: F64, colors: [Str]) {
+  blend = @context.create_linear_gradient(0, top, 0, bottom)
+  for at, color in colors { blend.add_color_stop(F64(at) / F64(colors.size - 1), color) }
+  @context.fill_style = blend
+  @context.fill_rect(0, top, width, bottom - top + 1.0)
 }
 
 // A soft oval of light or shadow. `rgb` is three numbers, such as "0 0 0".

@@ -21,13 +21,14 @@ pub fn Zebra.name(self) -> Text {
 pub type Herd { pub readonly zebras: List<Zebra> = [], ever_born: Size = 0 }
 pub Herd is Json
 
-pub fn Herd.founders() -> Herd {
+pub fn Herd.wearing(designs: [Design]) -> Herd {
   var herd = Herd {}
-  for design in [samples.plains, samples.grevys, samples.quagga, samples.whorl] {
-    _ = herd.welcome(design)
-  }
-
+  for design in designs { _ = herd.welcome(design) }
   herd
+}
+
+pub fn Herd.founders() -> Herd {
+  Herd.wearing([samples.plains, samples.grevys, samples.quagga, samples.whorl])
 }
 
 // Gives the design to a new zebra, unless it's blank or another zebra wears it already.

@@ -62,7 +62,11 @@ pub const quagga = Design {
     stroke(:direction, "500,300 505,450"),
     stroke(:direction, "670,150 708,215 745,300"),
     stroke(:direction, "870,190 845,245 848,305"),
-    stroke(:plain, "215,710 200,560 150,330 240,300 240,520 320,400 330,540 620,560 620,710", radius: 56),
+    stroke(
+      :plain,
+      "215,710 200,560 150,330 240,300 240,520 320,400 330,540 620,560 620,710",
+      radius: 56,
+    ),
     stroke(:plain, "280,710 300,560 400,490 680,520", radius: 56),
     stroke(:plain, "110,560 130,400 290,290", radius: 56),
     stroke(:fine, "825,160 870,280", radius: 46),
