@@ -107,6 +107,16 @@ body {
   border-top: 1px solid var(--border);
 }
 
+.panel > footer {
+  display: grid;
+  gap: 0.5rem;
+  margin-top: auto;
+}
+
+.panel > footer .link {
+  justify-self: center;
+}
+
 .hint {
   margin: 0;
   color: var(--muted-foreground);
@@ -227,6 +237,7 @@ body {
 #suit {
   cursor: crosshair;
   touch-action: none;
+  outline-offset: -4px;
 }
 
 .cursor {
@@ -263,7 +274,7 @@ body {
 #paddock {
   display: block;
   width: 100%;
-  height: clamp(17rem, min(100dvh - 22rem, 60vw), 42rem);
+  height: clamp(17rem, min(100dvh - 19rem, 60vw), 42rem);
   border-radius: 14px;
   background: linear-gradient(#7fb2c9, #fbdca2 50%, #d3bd72 50%, #9a9443 84%, #c79f6b 84%);
 }
@@ -274,6 +285,55 @@ body {
   align-items: center;
   justify-content: space-between;
   gap: 0.5rem 1rem;
+}
+
+.shelf {
+  display: grid;
+  grid-template-columns: repeat(auto-fill, minmax(15rem, 1fr));
+  gap: 0.5rem;
+  margin: 0 0 0.5rem;
+  padding: 0;
+  outline: none;
+  list-style: none;
+}
+
+.shelf li {
+  display: grid;
+  grid-template-columns: 6.4rem minmax(0, 1fr);
+  align-items: center;
+  gap: 0.5rem;
+  margin: 0;
+  padding: 0.4rem;
+  border: 1px solid var(--border);
+  border-radius: 12px;
+  background: var(--card);
+}
+
+.shelf canvas {
+  width: 100%;
+  aspect-ratio: 5 / 4;
+  border-radius: 8px;
+  background: linear-gradient(#b9d3cf, #eedba4 55%, #bfa957 55%);
+}
+
+.shelf h3 {
+  font-size: 1.05rem;
+}
+
+.shelf .row {
+  --gap: 0.2rem;
+}
+
+.verdict {
+  min-height: 1lh;
+  margin: 0 0 0.25rem;
+  color: var(--muted-foreground);
+  font-size: 0.76rem;
+}
+
+.fooled .verdict {
+  color: light-dark(#17703f, #6fd59a);
+  font-weight: 600;
 }
 
 @media (width < 56rem) {

@@ -2,11 +2,12 @@ import widgets/tabs
 import widgets/toasts
 import ./state/steps { Step }
 import ./views/brushing { Brushing }
+import ./views/keys
 import ./views/seams { Seams }
 import ./views/trotting { Trotting }
 
 view Page() {
-  <div class="page">
+  <div class="page" on.keydown={if steps.current == :brush { keys.press(event) }}>
     <header class="masthead">
       <hgroup>
         <h1>"Stripes for the Zebra Suit"</h1>

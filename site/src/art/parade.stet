@@ -26,13 +26,21 @@ pub fn draw(pen: Pen, width: F64, lineup: Lineup, seconds: F64) {
   course = lineup.course()
   keeper = course.keeper_at(seconds)
   camera = camera_on(keeper, width, seconds / course.seconds())
-  footings = List.filled_by(lineup.watchers.size, position => footing_of(course, position, seconds, camera))
+  footings =
+    List.filled_by(lineup.watchers.size, position => footing_of(course, position, seconds, camera))
 
   paddock.draw_background(pen, camera)
   for position in List.filled_by(footings.size, at => at).sorted_by(at => footings[at].place.y) {
     if not (-260.0 < footings[position].place.x < width + 260.0) { continue }
     runner = course.zebra_at(position, seconds)
-    draw_zebra(pen, footings[position], lineup.watchers[position].hide, runner, keeper, seconds + F64(position) * 2.3)
+    draw_zebra(
+      pen,
+      footings[position],
+      lineup.watchers[position].hide,
+      runner,
+      keeper,
+      seconds + F64(position) * 2.3,
+    )
   }
 
   paddock.draw_path(pen, camera, end: course.length())
@@ -55,12 +63,22 @@ fn camera_on(keeper: Runner, width: F64, progress: F64) -> Camera {
 // Each follower has a lane of its own, in front of the zebras that stay put.
 fn footing_of(course: Course, position: Int, seconds: F64, camera: Camera) -> Footing {
   x = course.zebra_at(position, seconds).x - camera.left
-  if not course.are_fooled[position] { return Footing { place: xy(x, 416.0), scale: xy(-0.36, 0.36) } }
+  if not course.are_fooled[position] {
+    return Footing { place: xy(x, 416.0), scale: xy(-0.36, 0.36) }
+  }
+
   lane = F64(course.followers_before(position))
   Footing { place: xy(x, 502.0 - 14.0 * lane), scale: xy(1.0, 1.0) * (0.42 - 0.009 * lane) }
 }
 
-fn draw_zebra(pen: Pen, footing: Footing, hide: Hide, runner: Runner, keeper: Runner, seconds: F64) {
+fn draw_zebra(
+  pen: Pen,
+  footing: Footing,
+  hide: Hide,
+  runner: Runner,
+  keeper: Runner,
+  seconds: F64,
+) {
   alertness = ramp(runner.x - keeper.x, 560.0, 300.0)
   nod = 0.3 - 0.32 * alertness + 0.03 * (seconds * 1.4).sin() + 0.12 * runner.effort
   stance = pose.trotting(runner.traveled / stride, runner.effort, nod)

@@ -1,5 +1,6 @@
 // The herd, and the drill that's being run past it.
 import storage
+import widgets/toasts
 import ../drill/herd { Herd, Zebra }
 import ../drill/likeness { Look }
 import ../drill/lineup { Lineup, Watcher, most_watchers }
@@ -15,6 +16,7 @@ pub live zebras = @saved.value.zebras
 
 // Tracing a coat takes a moment, so each is kept once it's been done.
 pub var hides = Map<Design, Frozen<Hide>>()
+var last_traced_frame = 0.0
 
 pub var cast: Lineup? = none
 pub var seconds = 0.0
@@ -38,25 +40,25 @@ pub action trot(is_asked_for: Bool) {
   restart if running
 
   (@cast, @seconds, @newcomer) = (none, 0.0, none)
-  lined_up = await line_up(studio.design)
-  length = lined_up.course().seconds()
-  @cast = lined_up
-  if screen.is_still() and not is_asked_for { skip_to_end() }
+  @cast = await line_up(studio.design)
+  if screen.is_still() and not is_asked_for { finish() }
   var last_frame = await Window.next_frame()
-  while @seconds < length {
+  while not @is_over {
     now = await Window.next_frame()
 
     // A hidden tab gets no frames, so a long gap counts as a short one.
-    @seconds = min(@seconds + min(now - last_frame, 250.0) / 1000.0, length)
+    @seconds += min(now - last_frame, 250.0) / 1000.0
     last_frame = now
+    if @is_over { finish() }
   }
-
-  design = lined_up.design
-  @newcomer = @saved.change(it => it.welcome(design))
 }
 
-pub fn skip_to_end() {
-  if @cast is some(cast) { @seconds = cast.course().seconds() }
+// Ends the drill, and gives its design to a new zebra.
+pub fn finish() {
+  lined_up = @cast else return
+  design = lined_up.design
+  @seconds = lined_up.course().seconds()
+  if @saved.change(it => it.welcome(design)) is some(zebra) { @newcomer = zebra }
 }
 
 fn line_up(take design: Design) -> Lineup {
@@ -71,11 +73,24 @@ fn line_up(take design: Design) -> Lineup {
   Lineup { design, costume, watchers }
 }
 
-// It lets a frame go by before it traces a coat, so that a large herd doesn't freeze the page.
+// Only one coat is traced in any frame, so that a large herd doesn't freeze the page.
 pub fn hide_for(design: Design) -> Frozen<Hide> {
-  if not @hides.has(design) { _ = await Window.next_frame() }
+  while not @hides.has(design) {
+    frame = await Window.next_frame()
+    if replace(edit @last_traced_frame, frame) != frame { break }
+  }
+
   if @hides.get(design) is some(known) { return known }
   traced = Frozen.of(Hide.of(coat_for(design)))
   @hides[design] = traced
   traced
+}
+
+pub action retire(zebra: Zebra) {
+  overlap if running
+
+  @saved.change(it => it.retire(zebra.number))
+  if await toasts.show_with_button("{zebra.name()} has gone to another zoo.", "Bring back") {
+    @saved.change(it => it.bring_back(zebra))
+  }
 }

@@ -1,6 +1,9 @@
 // Which of the page's steps is showing.
+import widgets/toasts
+import ../drill/herd { Zebra }
 import ./drill
 import ./hand
+import ./studio
 
 pub table Step | label: Str {
   brush        | "Brush"
@@ -16,4 +19,14 @@ pub fn go_to(step: Step) {
   hand.move_away()
   @current = step
   if step == :trot { drill.trot(false) } else { drill.trot.stop() }
+}
+
+// Puts a zebra's design on the suit, to work on.
+pub fn try_on(zebra: Zebra) {
+  if zebra.design != studio.design {
+    studio.wear(zebra.design)
+    toasts.show("You're wearing {zebra.name()}'s stripes. Undo brings back your own.")
+  }
+
+  go_to(:brush)
 }

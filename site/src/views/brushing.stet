@@ -1,9 +1,11 @@
 // The first step: the suit, and the tools to stripe it with.
 import icons { Icon }
 import ../state/hand { Tool }
+import ../state/steps
 import ../state/studio
 import ../stripes/design { Style }
 import ./controls { Slider }
+import ./keys
 import ./mat { Mat }
 
 var shows_marks = true
@@ -25,6 +27,12 @@ pub view Brushing() {
           "Show the gap where each stripe started"
         </label>
       </section>
+      <footer>
+        <button class="primary" on.click={steps.go_to(:seams)}>
+          "Check the seams"<Icon name={icons.arrow_right}/>
+        </button>
+        <keys.Help/>
+      </footer>
     </aside>
   </div>
 }

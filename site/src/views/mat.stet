@@ -8,11 +8,14 @@ import ../state/screen
 import ../state/studio
 import ./controls { place_of }
 
+// What's making a stroke. Any other finger or key is ignored until it lets go.
+type Holder = pointer(Int) | keyboard
+
+const key_step = 14.0
+
 pub view Mat(shows_marks: Bool, shows_starts: Bool) {
   var canvas: HTMLCanvasElement? = none
-
-  // The pointer that's making a stroke. Any other finger is ignored until it's lifted.
-  var holder: Int? = none
+  var holder: Holder? = none
 
   live marks = Marks {
     design: studio.design,
@@ -30,30 +33,50 @@ pub view Mat(shows_marks: Bool, shows_starts: Bool) {
     workbench.draw(Pen.on(element, xy(width, height)), studio.coat, studio.growth, @marks)
   }
 
-  fn press(event: PointerEvent) {
-    if event.button != 0 or @holder is not none { return }
-    @holder = event.id
-    hand.press(place_of(event))
+  fn is_free_for(mover: Holder) -> Bool { @holder == mover or hand.wet_mark is none }
+
+  fn press(presser: Holder, place: Vector) {
+    if not is_free_for(presser) { return }
+    @holder = presser
+    hand.press(place)
   }
 
-  fn release(event: PointerEvent, keeps_stroke: Bool) {
-    if @holder != event.id { return }
-    @holder = none
-    if keeps_stroke { hand.lift() } else { hand.drop_stroke() }
+  fn move_to(mover: Holder, place: Vector) {
+    if is_free_for(mover) { hand.move_to(place) }
+  }
+
+  fn press_key(event: KeyEvent) {
+    place = hand.place else xy(width, height) / 2.0
+    if step_for(event.key) is some(step) {
+      move_to(:keyboard, (place + step * key_step).snapped())
+    } else if event.key != " " {
+      return
+    } else if not event.repeat {
+      if hand.wet_mark is none {
+        press(:keyboard, place)
+      } else if @holder == :keyboard {
+        hand.lift()
+      }
+    }
+
+    event.prevent_default()
   }
 
   <div class="mat">
     <div class="sheet">
       <canvas
         id="suit"
-        role="img"
-        aria-label="The suit"
+        role="application"
+        aria-label="The suit. The arrows move the brush, and Space puts it down or lifts it."
+        tabindex="0"
         on.mount={@canvas = element}
-        on.pointerdown={press(event)}
-        on.pointermove={if @holder is none or @holder == event.id { hand.move_to(place_of(event)) }}
-        on.pointerup={release(event, keeps_stroke: true)}
-        on.pointercancel={release(event, keeps_stroke: false)}
-        on.pointerleave={hand.move_away()}
+        on.pointerdown={if event.button == 0 { press(:pointer(event.id), place_of(event)) }}
+        on.pointermove={move_to(:pointer(event.id), place_of(event))}
+        on.pointerup={if @holder == :pointer(event.id) { hand.lift() }}
+        on.pointercancel={if @holder == :pointer(event.id) { hand.drop_stroke() }}
+        on.pointerleave={if is_free_for(:pointer(event.id)) { hand.move_away() }}
+        on.keydown={press_key(event)}
+        on.blur={if @holder == :keyboard { hand.drop_stroke() }}
       ></canvas>
       if hand.place is some(place) { <Cursor place={place}/> }
       if studio.design.is_blank() and hand.wet_mark is none {
@@ -61,6 +84,14 @@ pub view Mat(shows_marks: Bool, shows_starts: Bool) {
       }
     </div>
   </div>
+}
+
+table step_for(key: Str) -> Vector? {
+  "ArrowLeft"  => xy(-1.0, 0.0)
+  "ArrowRight" => xy(1.0, 0.0)
+  "ArrowUp"    => xy(0.0, -1.0)
+  "ArrowDown"  => xy(0.0, 1.0)
+  else         => none
 }
 
 view Cursor(place: Vector) {

@@ -1,10 +1,12 @@
 // The second step: the suit is cut into its parts, to see that the stripes match up.
 import browser
+import icons { Icon }
 import ../art/pattern
 import ../art/pen { Pen }
 import ../shapes/layout { Layout }
 import ../shapes/vector { Vector, height, ramp, width, xy }
 import ../state/screen
+import ../state/steps
 import ../state/studio
 import ./controls { Slider, place_of }
 
@@ -79,6 +81,11 @@ pub view Seams() {
           "These are the parts for one side. The other side is their mirror image."
         </p>
       </section>
+      <footer>
+        <button class="primary" on.click={steps.go_to(:trot)}>
+          "Trot past the herd"<Icon name={icons.arrow_right}/>
+        </button>
+      </footer>
     </aside>
   </div>
 }

@@ -7,6 +7,7 @@ import ../art/pen { Pen }
 import ../shapes/vector { xy }
 import ../state/drill
 import ../state/screen
+import ./shelf { Shelf }
 
 pub view Trotting() {
   var canvas: HTMLCanvasElement? = none
@@ -33,7 +34,7 @@ pub view Trotting() {
         <button
           class="primary"
           disabled={drill.cast is none}
-          on.click={if drill.is_over { drill.trot(true) } else { drill.skip_to_end() }}
+          on.click={if drill.is_over { drill.trot(true) } else { drill.finish() }}
         >
           if drill.is_over {
             <Icon name={icons.rotate_ccw}/>"Trot again"
@@ -43,6 +44,7 @@ pub view Trotting() {
         </button>
       </div>
     </div>
+    <Shelf/>
   </div>
 }
 

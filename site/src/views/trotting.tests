@@ -1,7 +1,8 @@
 import json
-import test_tabs { BrowserTab, css, role, wait }
+import test_tabs { BrowserTab, css, open_tab, role, wait }
 import ../drill/herd { Herd }
-import ../helpers { open_with, upright }
+import ../helpers { open_with, saved_design, upright }
+import ../shapes/vector { Vector, xy }
 import ../stripes/design { Design, Style, mark }
 
 with test_tabs
@@ -77,4 +78,78 @@ test "the drill goes ahead in an empty paddock" {
   run_drill(tab)
   expect report(tab)
     == ["There was nobody to fool", "Humbug has joined the herd, wearing this design."]
+}
+
+test "each zebra's card says how alike it found the costume" {
+  tab = open_herd(three_designs())
+  run_drill(tab)
+  expect tab.texts(css(".shelf h3")) == ["Humbug", "Barcode", "Half-done", "Dizzy"]
+  expect tab.texts(css(".verdict"))
+    == ["75% alike, fooled", "0% alike, not fooled", "50% alike, fooled", "Just arrived"]
+}
+
+// Counts the changes between light and dark along a line of a zebra's flank.
+fn edges_on_card(tab: BrowserTab, name: Str, from: Vector, to: Vector) -> Int {
+  card = role(:img, "{name}'s stripes")
+  scale = tab.bounding_box(card).width / 1000.0
+  are_dark = List.filled_by(16, at => {
+    place = from.toward(to, F64(at) / 15.0) * scale
+    tab.color_at(card, place.x, place.y).g < 130
+  })
+
+  List.filled_by(15, at => are_dark[at] != are_dark[at + 1]).count(differs => differs)
+}
+
+test "each zebra wears its own design" {
+  tab = open_herd([
+    ruled("400,300 400,400 400,500", spacing: 48),
+    ruled("300,400 400,400 500,400", spacing: 48),
+  ])
+  tab.resize(1280, 800, pixel_ratio: 2.0)
+  run_drill(tab)
+
+  // Both lines go from the middle of one stripe to the middle of the next but one.
+  (middle, across, down) = (xy(400.0, 400.0), xy(497.0, 400.0), xy(400.0, 497.0))
+  expect edges_on_card(tab, "Humbug", middle, across) == 4
+    and edges_on_card(tab, "Humbug", middle, down) == 0
+  expect edges_on_card(tab, "Barcode", middle, across) == 0
+    and edges_on_card(tab, "Barcode", middle, down) == 4
+}
+
+test "only the newest six of a large herd watch, and the rest are kept" {
+  tab = open_herd(List.filled_by(7, at => ruled("400,300 400,500", spacing: 40 + at)))
+  run_drill(tab)
+  expect report(tab)[0] == "You fooled 6 of 6 zebras" and saved_herd(tab).size == 8
+  expect tab.texts(css(".verdict"))[..2] == ["", "73% alike, fooled"]
+  expect tab.is_visible("The newest 6 zebras come out to watch.")
+}
+
+test "a zebra's design can be tried on, and taken off again" {
+  tab = open_herd(three_designs())
+  run_drill(tab)
+  tab.click("Try on Barcode's stripes")
+  expect saved_design(tab) == three_designs()[1]
+  tab.click("Undo")
+  expect saved_design(tab) == upright()
+}
+
+test "a zebra that's sent away can be brought back" {
+  tab = open_herd(three_designs())
+  run_drill(tab)
+  tab.click("Send Barcode to another zoo")
+  expect tab.texts(css(".shelf h3")) == ["Humbug", "Half-done", "Dizzy"]
+  tab.click("Bring back")
+  expect saved_herd(tab) == three_designs() + [upright()]
+}
+
+test "two tabs that run their drills together both add to the herd" {
+  first = open_herd(three_designs()[..1])
+  second = open_tab("/")
+  second.set_frame_rate(4)
+  second.click(role(:tab, "Trot"))
+  wait(1s)
+  first.click("Same marks, new stripes")
+  run_drill(first)
+  wait(3s)
+  expect saved_herd(first).size == 3 and saved_herd(first).has(upright())
 }
