@@ -4,6 +4,7 @@ import icons { Icon }
 import ../art/pattern
 import ../art/pen { Pen }
 import ../shapes/layout { Layout }
+import ../shapes/sheet { svg_of }
 import ../shapes/vector { Vector, height, ramp, width, xy }
 import ../state/screen
 import ../state/steps
@@ -82,6 +83,13 @@ pub view Seams() {
         </p>
       </section>
       <footer>
+        <button
+          on.click={Files.download(
+            File([svg_of(@layout)], "zebra-suit.svg", type: "image/svg+xml")
+          )}
+        >
+          <Icon name={icons.download}/>"Save the pattern"
+        </button>
         <button class="primary" on.click={steps.go_to(:trot)}>
           "Trot past the herd"<Icon name={icons.arrow_right}/>
         </button>

@@ -1,4 +1,5 @@
 import test_tabs { BrowserTab, css, role }
+import ../shapes/curves { is_inside, points }
 import ../helpers { color, inks, on_screen, open_with, upright }
 
 with test_tabs
@@ -53,4 +54,23 @@ test "choosing a seam colors the stripes that cross it, and the parts can be put
   expect inks(tab, "277,350 277,480 554,350") == "??#"
   tab.click("Rump to back leg 10 pairs")
   expect inks(tab, "277,350 277,480 554,350") == "###"
+}
+
+test "the saved pattern has each part, with its stripes" {
+  tab = open_with(upright())
+  tab.click(role(:tab, "Seams"))
+  tab.click("Save the pattern")
+  [file] = tab.downloads() else panic("there should be one download")
+  paths = file.text()
+    .lines()
+    .filter_map(
+      line => line.strip_prefix(`<path class="stripes" d="M`)
+        ?.strip_suffix(`Z"/>`)
+        .map(path => "{path}")
+    )
+  expect file.name == "zebra-suit.svg" and paths.size == 5
+
+  rump = paths[2].split_text("ZM").list().map(band => points(band))
+  expect rump.count(band => is_inside(xy(277.0, 350.0), band)) == 1
+  expect rump.count(band => is_inside(xy(292.0, 350.0), band)) == 0
 }

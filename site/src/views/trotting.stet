@@ -1,6 +1,7 @@
 // The last step: the keeper trots past the herd.
 import browser
 import icons { Icon }
+import widgets/toasts
 import ../art/paddock
 import ../art/parade
 import ../art/pen { Pen }
@@ -21,6 +22,15 @@ pub view Trotting() {
     if drill.cast is some(cast) { parade.draw(pen, width, cast, drill.seconds) }
   }
 
+  fn take_photo() {
+    element = @canvas else return
+    if await element.blob("image/png") is some(photo) {
+      Files.download(File([photo], "escape-drill.png", type: "image/png"))
+    } else {
+      toasts.show("This browser couldn't take the photo.", kind: :error)
+    }
+  }
+
   <div class="drill">
     <canvas
       id="paddock"
@@ -31,6 +41,9 @@ pub view Trotting() {
     <div class="report">
       <div role="status"><Report/></div>
       <div class="buttons">
+        <button disabled={drill.cast is none} on.click={await take_photo()}>
+          <Icon name={icons.camera}/>"Take a photo"
+        </button>
         <button
           class="primary"
           disabled={drill.cast is none}

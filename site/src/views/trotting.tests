@@ -1,5 +1,5 @@
 import json
-import test_tabs { BrowserTab, css, open_tab, role, wait }
+import test_tabs { BrowserTab, becomes_true, css, open_tab, role, wait }
 import ../drill/herd { Herd }
 import ../helpers { open_with, saved_design, upright }
 import ../shapes/vector { Vector, xy }
@@ -152,4 +152,23 @@ test "two tabs that run their drills together both add to the herd" {
   run_drill(first)
   wait(3s)
   expect saved_herd(first).size == 3 and saved_herd(first).has(upright())
+}
+
+test "a photo of the drill can be saved" {
+  tab = open_herd(three_designs()[..1])
+  run_drill(tab)
+  tab.click("Take a photo")
+  expect becomes_true(10s, () => tab.downloads().size == 1)
+  photo = copy tab.downloads()[0]
+  expect photo.name == "escape-drill.png" and photo.body[1..4] == "PNG".bytes
+}
+
+test "every step fits a phone" {
+  tab = open_herd(three_designs()[..2])
+  tab.resize(360, 740)
+  for step in ["Brush", "Seams", "Trot"] {
+    tab.click(role(:tab, step))
+    wait(2s)
+    expect not tab.overflows_horizontally(css("html"))
+  }
 }
