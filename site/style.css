@@ -287,6 +287,11 @@ body {
   gap: 0.5rem 1rem;
 }
 
+.report button:not(.primary) {
+  border: 1px solid var(--border);
+  background: var(--card);
+}
+
 .shelf {
   display: grid;
   grid-template-columns: repeat(auto-fill, minmax(15rem, 1fr));
@@ -343,6 +348,12 @@ body {
 
   .masthead h1 {
     font-size: 1.5rem;
+  }
+
+  .masthead [role="tablist"],
+  .masthead [role="tab"],
+  .report .buttons {
+    flex: 1 1 auto;
   }
 
   .workspace {

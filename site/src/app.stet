@@ -8,7 +8,7 @@ import ./views/trotting { Trotting }
 
 view Page() {
   <div class="page" on.keydown={if steps.current == :brush { keys.press(event) }}>
-    <header class="masthead">
+    <header id="masthead" class="masthead">
       <hgroup>
         <h1>"Stripes for the Zebra Suit"</h1>
         <p>"The escape drill is today, and you're the zebra."</p>

@@ -174,3 +174,25 @@ test "the first stripe's start is ringed at the local spacing" {
   tab.click("Show the gap where each stripe started")
   expect inks(tab, "400,400 400,370 400,360") == "??#"
 }
+
+test "a saved design that can't be read gives way to the starter" {
+  tab = open_with(upright())
+  tab.store(:local, "design", `{"marks":[{"brush":"plain","radius":9000,"spots":[]}]}`)
+  tab.reload()
+  expect tab.texts(css(".tally"))[0].starts_with("{coat_for(samples.starter).stripes.size} stripes")
+}
+
+test "clicking about at random breaks nothing" {
+  set_time_limit(120s)
+  tab = open_with(upright())
+  tab.set_frame_rate(2)
+  tab.run_random_steps(50)
+}
+
+test "going on to the next step brings its picture into view" {
+  tab = open_with(upright())
+  tab.resize(390, 600)
+  tab.click("Check the seams")
+  wait(1s)
+  expect tab.bounding_box(css(".sheet canvas")).y > 0.0
+}

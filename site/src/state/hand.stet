@@ -64,3 +64,8 @@ pub fn lift() {
 
 pub fn drop_stroke() { @wet_mark = none }
 pub fn move_away() { @place = none }
+
+pub fn put_down() {
+  drop_stroke()
+  move_away()
+}

@@ -15,9 +15,9 @@ pub var current = Step.brush
 
 pub fn go_to(step: Step) {
   if step == @current { return }
-  hand.drop_stroke()
-  hand.move_away()
+  hand.put_down()
   @current = step
+  Window.scroll_into_view("masthead")
   if step == :trot { drill.trot(false) } else { drill.trot.stop() }
 }
 

@@ -9,7 +9,7 @@ import ./screen
 const growing_ms = 900.0
 
 // Undo would wipe out whatever another tab has just done, so that ends the history.
-live saved = storage.slot("design", samples.starter, on.outside_change: @history.clear())
+live saved = storage.slot("design", samples.starter, on.outside_change: forget_history())
 var history = undo.History<Design>.new(max_steps: 200)
 
 // While a slider is held its style is only being tried on, so that the drag is one step to undo.
@@ -31,6 +31,11 @@ task grow {
   while @growth < 1.0 {
     @growth = min((await Window.next_frame() - start) / growing_ms, 1.0)
   }
+}
+
+fn forget_history() {
+  @history.clear()
+  @trial_style = none
 }
 
 // Changes the design, as one step of its history.

@@ -20,6 +20,7 @@ pub const starter = Design {
     stroke(:fine, "222,610 222,700", radius: 46),
     stroke(:fine, "825,160 870,280", radius: 46),
   ],
+  style: Style { seed: 36 },
 }
 
 // The rest are from earlier drills. This one is after a plains zebra, which has a broad rump.

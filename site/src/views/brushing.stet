@@ -123,8 +123,8 @@ view Tally() {
 fn icon_of(tool: Tool) -> icons.Drawing {
   match tool {
     :direction => icons.spline
-    :broad => icons.tally_2
-    :fine => icons.tally_4
+    :broad => icons.columns_2
+    :fine => icons.columns_4
     :plain => icons.circle_dashed
     :eraser => icons.eraser
   }

@@ -76,7 +76,7 @@ pub view Mat(shows_marks: Bool, shows_starts: Bool) {
         on.pointercancel={if @holder == :pointer(event.id) { hand.drop_stroke() }}
         on.pointerleave={if is_free_for(:pointer(event.id)) { hand.move_away() }}
         on.keydown={press_key(event)}
-        on.blur={if @holder == :keyboard { hand.drop_stroke() }}
+        on.blur={if is_free_for(:keyboard) { hand.put_down() }}
       ></canvas>
       if hand.place is some(place) { <Cursor place={place}/> }
       if studio.design.is_blank() and hand.wet_mark is none {
