@@ -61,6 +61,55 @@ fn Segment.side_of(self, point: Point) -> Int {
   (@to.x - @from.x) * (point.y - @from.y) - (@to.y - @from.y) * (point.x - @from.x)
 }
 
+// Two fractions from 0 to 1, over the same denominator.
+pub data Shares { first: Size, second: Size, whole: Size }
+  where first <= whole and second <= whole and whole > 0
+
+// The point that's `part / whole` of the way along a segment, multiplied by `whole`.
+pub spec fn along(segment: Segment, part: Int, whole: Int) -> (Int, Int) {
+  (
+    (whole - part) * segment.from.x + part * segment.to.x,
+    (whole - part) * segment.from.y + part * segment.to.y,
+  )
+}
+
+// `meets` misses no crossing.
+pub proof fn segments_meet_at_a_common_point(a: Segment, b: Segment, shares: Shares) {
+  spec first = shares.first
+  spec second = shares.second
+  spec whole = shares.whole
+  claim if along(a, first, whole) == along(b, second, whole) { a.meets(b) }
+
+  if along(a, first, whole) == along(b, second, whole) {
+    a_blend_is_between(a.from.x, a.to.x, first, whole)
+    a_blend_is_between(b.from.x, b.to.x, second, whole)
+    a_blend_is_between(a.from.y, a.to.y, first, whole)
+    a_blend_is_between(b.from.y, b.to.y, second, whole)
+    prove ranges_overlap(a.from.x, a.to.x, b.from.x, b.to.x)
+    prove ranges_overlap(a.from.y, a.to.y, b.from.y, b.to.y)
+    a_common_point_splits(a, b, first, second, whole)
+    a_common_point_splits(b, a, second, first, whole)
+  }
+}
+
+proof fn a_common_point_splits(a: Segment, b: Segment, first: Size, second: Size, whole: Size) {
+  require second <= whole, whole > 0, along(a, first, whole) == along(b, second, whole)
+  claim a.splits(b)
+
+  spec x = along(b, second, whole).0 - whole * a.from.x
+  spec y = along(b, second, whole).1 - whole * a.from.y
+  prove x == first * (a.to.x - a.from.x) and y == first * (a.to.y - a.from.y)
+  prove (whole - second) * a.side_of(b.from) + second * a.side_of(b.to)
+    == (a.to.x - a.from.x) * y - (a.to.y - a.from.y) * x
+  prove (whole - second) * a.side_of(b.from) + second * a.side_of(b.to) == 0
+  a_blend_is_between(a.side_of(b.from), a.side_of(b.to), second, whole)
+}
+
+proof fn a_blend_is_between(from: Int, to: Int, part: Size, whole: Size) {
+  require part <= whole
+  claim whole * min(from, to) <= (whole - part) * from + part * to <= whole * max(from, to)
+}
+
 pub proof fn a_disc_fits_its_square(disc: Disc, point: Point) {
   claim if disc.covers(point) { is_within(disc.center, point, disc.radius) }
 }

@@ -16,7 +16,12 @@ fn cell_of(point: Point) -> Int { point.y / cell_size * columns + point.x / cell
 
 // Whether a search around this point is sure to find the item.
 pub spec fn Grid.holds<T: Equal>(self, point: Point, item: T) -> Bool {
-  @cells[cell_of(point)].has(item)
+  is_among(item, @cells[cell_of(point)])
+}
+
+// This doesn't use `==`, by which an item that holds a NaN wouldn't equal itself.
+spec fn is_among<T: Equal>(item: T, items: [T]) -> Bool {
+  any other in items { identical(other, item) }
 }
 
 pub fn Grid.add<T: Equal + Copy + Owned>(edit self, point: Point, item: T) {
@@ -31,7 +36,7 @@ pub fn Grid.add<T: Equal + Copy + Owned>(edit self, point: Point, item: T) {
 // Returns every item that's within reach of the center, and some that are a little farther.
 pub fn Grid.near<T: Equal + Copy + Owned>(self, center: Point, reach: Size) -> List<T> {
   claim every place: Point, item: T {
-    if @holds(place, item) and is_within(center, place, reach) { result.has(item) }
+    if @holds(place, item) and is_within(center, place, reach) { is_among(item, result) }
   }
 
   (left, right) = cells_around(center.x, reach, cloth_width)
@@ -62,7 +67,7 @@ spec fn Grid.has_gathered<T: Equal>(
   every place: Point, item: T {
     is_done =
       place.y / cell_size < row or (place.y / cell_size == row and place.x / cell_size < column)
-    if is_done and @holds(place, item) and is_within(center, place, reach) { found.has(item) }
+    if is_done and @holds(place, item) and is_within(center, place, reach) { is_among(item, found) }
   }
 }
 

@@ -1,0 +1,74 @@
+// What must never happen to any coat, said without the checks that `Coat.add` uses. The promise
+// about seams is in panels.stet.
+import ./coat { Coat }
+import ./geometry {
+  Point, Shares, along, clear_discs_share_nothing, distance_squared,
+  segments_meet_at_a_common_point, square,
+}
+
+// No point is both under a dab of ink and in a plain area.
+pub proof fn plain_areas_stay_plain(coat: Coat, point: Point) {
+  claim every stripe in coat.stripes {
+    every area in coat.cloth.plain_areas { not (stripe.covers(point) and area.covers(point)) }
+  }
+
+  prove every stripe in coat.stripes {
+    every dab in stripe.dabs {
+      every area in coat.cloth.plain_areas { not (dab.ink.covers(point) and area.covers(point)) }
+    }
+  } by {
+    clear_discs_share_nothing(dab.ink, area, point)
+  }
+}
+
+// If dabs of two stripes cover the same point, then the later one is forking from the earlier
+// there.
+pub proof fn only_forks_touch(
+  coat: Coat,
+  later: Int,
+  at: Int,
+  earlier: Int,
+  other: Int,
+  point: Point,
+) {
+  require 0 <= earlier < later < coat.stripes.size
+  require 0 <= at < coat.stripes[later].dabs.size, 0 <= other < coat.stripes[earlier].dabs.size
+
+  spec a = coat.stripes[later].dabs[at]
+  spec b = coat.stripes[earlier].dabs[other]
+  claim if a.ink.covers(point) and b.ink.covers(point) { a.host == earlier }
+
+  prove coat.stripes[later].keeps_apart(at, coat.stripes[earlier], other, earlier)
+  clear_discs_share_nothing(a.ink, b.ink, point)
+}
+
+// Go any share of the way along a step of one stripe's middle line, and any share of the way along
+// a step of another's. You're never at the same place, even at a fork.
+pub proof fn stripes_never_cross(
+  coat: Coat,
+  later: Int,
+  at: Int,
+  earlier: Int,
+  other: Int,
+  shares: Shares,
+) {
+  require 0 <= earlier < later < coat.stripes.size
+  require 0 <= at < coat.stripes[later].dabs.size, 0 <= other < coat.stripes[earlier].dabs.size
+
+  spec a = coat.stripes[later].step(at)
+  spec b = coat.stripes[earlier].step(other)
+  claim along(a, shares.first, shares.whole) != along(b, shares.second, shares.whole)
+
+  prove coat.stripes[later].keeps_apart(at, coat.stripes[earlier], other, earlier)
+  segments_meet_at_a_common_point(a, b, shares)
+}
+
+// Every stripe started farther than the local spacing from each dab of every earlier one.
+pub proof fn stripes_start_in_gaps(coat: Coat, later: Int, earlier: Int) {
+  require 0 <= earlier < later < coat.stripes.size
+
+  spec start = coat.stripes[later].start()
+  claim every dab in coat.stripes[earlier].dabs {
+    distance_squared(start, dab.ink.center) > square(coat.cloth.spacing.at(start))
+  }
+}
