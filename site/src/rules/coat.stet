@@ -101,14 +101,6 @@ fn Index.add(edit self, stripe: Stripe, number: Int) {
   }
 
   for at, dab in stripe.dabs {
-    invariant every done in 0..at {
-      @has(stripe.dabs[done].ink, Place { stripe: number, dab: done })
-    }
-
-    invariant every ink: Disc, place: Place {
-      if (old self).has(ink, place) { @has(ink, place) }
-    }
-
     @places.add(dab.ink.center, Place { stripe: number, dab: at })
     @widest = max(@widest, dab.ink.radius)
   }

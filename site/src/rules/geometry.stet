@@ -86,7 +86,7 @@ pub proof fn segments_meet_at_a_common_point(a: Segment, b: Segment, shares: Sha
     a_blend_is_between(a.from.y, a.to.y, first, whole)
     a_blend_is_between(b.from.y, b.to.y, second, whole)
     prove ranges_overlap(a.from.x, a.to.x, b.from.x, b.to.x)
-    prove ranges_overlap(a.from.y, a.to.y, b.from.y, b.to.y)
+      and ranges_overlap(a.from.y, a.to.y, b.from.y, b.to.y)
     a_common_point_splits(a, b, first, second, whole)
     a_common_point_splits(b, a, second, first, whole)
   }
@@ -96,22 +96,12 @@ proof fn a_common_point_splits(a: Segment, b: Segment, first: Size, second: Size
   require second <= whole, whole > 0, along(a, first, whole) == along(b, second, whole)
   claim a.splits(b)
 
-  spec x = along(b, second, whole).0 - whole * a.from.x
-  spec y = along(b, second, whole).1 - whole * a.from.y
-  prove x == first * (a.to.x - a.from.x) and y == first * (a.to.y - a.from.y)
-  prove (whole - second) * a.side_of(b.from) + second * a.side_of(b.to)
-    == (a.to.x - a.from.x) * y - (a.to.y - a.from.y) * x
-  prove (whole - second) * a.side_of(b.from) + second * a.side_of(b.to) == 0
   a_blend_is_between(a.side_of(b.from), a.side_of(b.to), second, whole)
 }
 
 proof fn a_blend_is_between(from: Int, to: Int, part: Size, whole: Size) {
   require part <= whole
   claim whole * min(from, to) <= (whole - part) * from + part * to <= whole * max(from, to)
-}
-
-pub proof fn a_disc_fits_its_square(disc: Disc, point: Point) {
-  claim if disc.covers(point) { is_within(disc.center, point, disc.radius) }
 }
 
 // Two discs that are clear of each other never cover the same point.
@@ -135,7 +125,12 @@ proof fn triangle_inequality(ax: Int, ay: Int, a: Int, bx: Int, by: Int, b: Int)
   prove dot * dot + cross * cross == (ax * ax + ay * ay) * (bx * bx + by * by)
   products_keep_order(ax * ax + ay * ay, a * a, bx * bx + by * by, b * b)
   prove dot * dot <= (a * b) * (a * b)
-  prove dot <= a * b
+  roots_keep_order(dot, a * b)
+}
+
+proof fn roots_keep_order(a: Int, b: Int) {
+  require b >= 0, a * a <= b * b
+  claim a <= b
 }
 
 proof fn products_keep_order(a: Int, over_a: Int, b: Int, over_b: Int) {
@@ -158,6 +153,8 @@ pub proof fn ink_between_dabs_is_clear(a: Disc, b: Disc, other: Disc, of_a: Size
   spec a_spare = distance_squared(a.center, other.center) - square(a.radius + other.radius)
   spec b_spare = distance_squared(b.center, other.center) - square(b.radius + other.radius)
   spec waist = distance_squared(a.center, b.center) - square(a.radius - b.radius)
+
+  // The blend has what its two ends have to spare, less a dip that's deepest halfway between them.
   prove x * x + y * y - radii * radii
     == (of_a + of_b) * (of_a * a_spare + of_b * b_spare) - of_a * of_b * waist
   spare_outweighs_waist(a_spare, b_spare, waist, of_a, of_b)
@@ -167,9 +164,4 @@ proof fn spare_outweighs_waist(a_spare: Int, b_spare: Int, waist: Int, of_a: Siz
   require of_a + of_b > 0
   require a_spare > waist_allowance, b_spare > waist_allowance, waist <= 2 * waist_allowance
   claim (of_a + of_b) * (of_a * a_spare + of_b * b_spare) > of_a * of_b * waist
-
-  prove of_a * a_spare + of_b * b_spare > (of_a + of_b) * waist_allowance
-  prove (of_a + of_b) * (of_a * a_spare + of_b * b_spare)
-    > (of_a + of_b) * (of_a + of_b) * waist_allowance
-  prove of_a * of_b * waist <= of_a * of_b * 2 * waist_allowance
 }

@@ -43,8 +43,6 @@ pub fn Grid.near<T: Equal + Copy + Owned>(self, center: Point, reach: Size) -> L
   (top, bottom) = cells_around(center.y, reach, cloth_height)
   var found = List<T>()
   for row in top..=bottom {
-    invariant @has_gathered(found, center, reach, row, left)
-
     for column in left..=right {
       invariant @has_gathered(found, center, reach, row, column)
 

@@ -1,8 +1,6 @@
 // Cutting a coat into panels, and matching the stripes across the seams between them.
 import ./coat { Coat }
-import ./geometry {
-  Point, clear_discs_share_nothing, cloth_height, cloth_width, is_within, a_disc_fits_its_square,
-}
+import ./geometry { Point, clear_discs_share_nothing, cloth_height, cloth_width, is_within }
 import ./stripe { Stripe, is_away_from }
 
 // A piece of the suit. Its edge has all the stitches of the seams that it's sewn along.
@@ -26,8 +24,6 @@ fn Box.is_reached_by(self, stripe: Stripe) -> Bool {
     every point: Point {
       if dab.ink.covers(point) { is_within(dab.ink.center, point, dab.ink.radius) }
     }
-  } by {
-    a_disc_fits_its_square(dab.ink, point)
   }
 
   stripe.dabs.any(dab => @has(dab.ink.center, margin: dab.ink.radius))
@@ -37,9 +33,7 @@ fn Panel.box(self) -> Box {
   claim every point in @edge { result.has(point) }
 
   var box = Box {}
-  for at, point in @edge {
-    invariant every done in @edge[..at] { box.has(done) }
-
+  for point in @edge {
     box = Box {
       left: min(box.left, point.x),
       right: max(box.right, point.x),
@@ -63,9 +57,6 @@ pub fn Panel.stripes_of(self, coat: Coat) -> List<Int> {
   box = @box()
   var printed = List<Int>()
   for number, stripe in coat.stripes {
-    invariant every done in 0..number { box.is_reached_by(coat.stripes[done]) == printed.has(done) }
-    invariant every done in printed { 0 <= done < number }
-
     if box.is_reached_by(stripe) { printed.push(number) }
   }
 
@@ -98,13 +89,11 @@ proof fn no_stitch_is_shared(coat: Coat, stitch: Point, later: Int, earlier: Int
   spec b = coat.stripes[earlier]
   claim not (a.covers(stitch) and b.covers(stitch))
 
-  prove a.can_follow(b, earlier, coat.cloth) and a.suits(coat.cloth)
   prove every at in 0..a.dabs.size {
     every other in 0..b.dabs.size {
       not (a.dabs[at].ink.covers(stitch) and b.dabs[other].ink.covers(stitch))
     }
   } by {
-    prove a.keeps_apart(at, b, other, earlier)
     prove a.dabs[at].host is none or is_away_from(a.dabs[at].ink, stitch)
     clear_discs_share_nothing(a.dabs[at].ink, b.dabs[other].ink, stitch)
   }

@@ -38,7 +38,6 @@ pub proof fn only_forks_touch(
   spec b = coat.stripes[earlier].dabs[other]
   claim if a.ink.covers(point) and b.ink.covers(point) { a.host == earlier }
 
-  prove coat.stripes[later].keeps_apart(at, coat.stripes[earlier], other, earlier)
   clear_discs_share_nothing(a.ink, b.ink, point)
 }
 
@@ -59,7 +58,6 @@ pub proof fn stripes_never_cross(
   spec b = coat.stripes[earlier].step(other)
   claim along(a, shares.first, shares.whole) != along(b, shares.second, shares.whole)
 
-  prove coat.stripes[later].keeps_apart(at, coat.stripes[earlier], other, earlier)
   segments_meet_at_a_common_point(a, b, shares)
 }
 
