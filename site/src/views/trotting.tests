@@ -88,32 +88,63 @@ test "each zebra's card says how alike it found the costume" {
     == ["75% alike, fooled", "0% alike, not fooled", "50% alike, fooled", "Just arrived"]
 }
 
-// Counts the changes between light and dark along a line of a zebra's flank.
-fn edges_on_card(tab: BrowserTab, name: Str, from: Vector, to: Vector) -> Int {
-  card = role(:img, "{name}'s stripes")
-  scale = tab.bounding_box(card).width / 1000.0
-  are_dark = List.filled_by(16, at => {
-    place = from.toward(to, F64(at) / 15.0) * scale
-    tab.color_at(card, place.x, place.y).g < 130
-  })
+// A drawing on a canvas. `corner` is where the cloth's 0,0 is, and `scale` is the size of its
+// pixels.
+data Figure { canvas: Text, corner: Vector, scale: Vector }
 
-  List.filled_by(15, at => are_dark[at] != are_dark[at + 1]).count(differs => differs)
+fn on_card(tab: BrowserTab, name: Str) -> Figure {
+  canvas = role(:img, "{name}'s stripes")
+  Figure {
+    canvas,
+    corner: Vector {},
+    scale: xy(1.0, 1.0) * (tab.bounding_box(canvas).width / 1000.0),
+  }
 }
 
-test "each zebra wears its own design" {
-  tab = open_herd([
-    ruled("400,300 400,400 400,500", spacing: 48),
-    ruled("300,400 400,400 500,400", spacing: 48),
-  ])
+// The paddock is 640 high. At the end of a drill, the keeper stands 480 from its right edge.
+fn in_paddock(tab: BrowserTab, behind_keeper: F64, ground: F64, size: Vector) -> Figure {
+  box = tab.bounding_box(css("#paddock"))
+  zoom = box.height / 640.0
+  feet = xy(box.width / zoom - 480.0 - behind_keeper, ground)
+  Figure {
+    canvas: css("#paddock"),
+    corner: (feet - xy(480.0 * size.x, 764.0 * size.y)) * zoom,
+    scale: size * zoom,
+  }
+}
+
+// Counts the changes between light and dark, across the flank and then down it. With stripes that
+// are 48 apart, each line goes from the middle of one to the middle of the next but one.
+fn edges_on(tab: BrowserTab, figure: Figure) -> List<Int> {
+  Figure { canvas, corner, scale } = figure
+  [xy(97.0, 0.0), xy(0.0, 97.0)].map(span => {
+    are_dark = List.filled_by(16, at => {
+      place = xy(400.0, 400.0) + span * (F64(at) / 15.0)
+      tab.color_at(canvas, corner.x + place.x * scale.x, corner.y + place.y * scale.y).r < 110
+    })
+
+    List.filled_by(15, at => are_dark[at] != are_dark[at + 1]).count(differs => differs)
+  })
+}
+
+fn broad_upright() -> Design { ruled("400,300 400,400 400,500", spacing: 48) }
+fn broad_level() -> Design { ruled("300,400 400,400 500,400", spacing: 48) }
+
+test "each card shows its zebra's own design" {
+  tab = open_herd([broad_upright(), broad_level()])
   tab.resize(1280, 800, pixel_ratio: 2.0)
   run_drill(tab)
+  expect edges_on(tab, on_card(tab, "Humbug")) == [4, 0]
+  expect edges_on(tab, on_card(tab, "Barcode")) == [0, 4]
+}
 
-  // Both lines go from the middle of one stripe to the middle of the next but one.
-  (middle, across, down) = (xy(400.0, 400.0), xy(497.0, 400.0), xy(400.0, 497.0))
-  expect edges_on_card(tab, "Humbug", middle, across) == 4
-    and edges_on_card(tab, "Humbug", middle, down) == 0
-  expect edges_on_card(tab, "Barcode", middle, across) == 0
-    and edges_on_card(tab, "Barcode", middle, down) == 4
+test "in the paddock, the keeper wears the new design and the zebra an earlier one" {
+  tab = open_herd([broad_upright()], costume: broad_level())
+  run_drill(tab)
+  expect edges_on(tab, in_paddock(tab, 0.0, 620.0, xy(0.4, 0.4))) == [0, 4]
+
+  // This zebra isn't fooled, so it stays where it was, and faces left.
+  expect edges_on(tab, in_paddock(tab, 420.0, 416.0, xy(-0.36, 0.36))) == [4, 0]
 }
 
 test "only the newest six of a large herd watch, and the rest are kept" {
