@@ -196,3 +196,19 @@ test "going on to the next step brings its picture into view" {
   wait(1s)
   expect tab.bounding_box(css(".sheet canvas")).y > 0.0
 }
+
+test "the other mouse button leaves no mark" {
+  tab = open_with(upright())
+  tab.click("Plain")
+  tab.right_click(suit)
+  expect saved_design(tab) == upright()
+}
+
+test "a painted area is tinted, except while directions are being drawn" {
+  tab = open_with(upright())
+  tab.click("Plain")
+  stroke(tab, "277,360")
+  expect inks(tab, "277,360") == "?"
+  tab.click("Direction")
+  expect inks(tab, "277,360") == "."
+}

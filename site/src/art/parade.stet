@@ -16,9 +16,6 @@ const feet = xy(480.0, 764.0)
 // How far the legs carry an animal for each radian of its stride.
 const stride = 31.0
 
-// A remark stays up until the keeper is this far past where the zebra stood.
-const speaking_distance = 400.0
-
 // Where an animal stands on the screen, and its size. A negative x makes it face left.
 data Footing { place: Vector, scale: Vector }
 
@@ -48,8 +45,7 @@ pub fn draw(pen: Pen, width: F64, lineup: Lineup, seconds: F64) {
   footing = Footing { place: xy(keeper.x - camera.left, 620.0), scale: xy(0.4, 0.4) }
   stand(pen, footing, stance.lift, () => costume.draw_worn(pen, lineup.costume, stance))
 
-  speaker = course.judged_by(seconds) - 1
-  if speaker >= 0 and keeper.x - course.zebra_at(speaker, 0.0).x < speaking_distance {
+  if course.speaker_at(seconds) is some(speaker) {
     draw_bubble(pen, footings[speaker], lineup.watchers[speaker].remark(), width)
   }
 }

@@ -14,6 +14,9 @@ const easing = 160.0
 // A zebra makes up its mind when the keeper is this near.
 const judging_distance = 300.0
 
+// Its remark stays up until the keeper is this far past where it stood.
+const speaking_distance = 400.0
+
 // There's one Bool for each zebra, in the order that they're passed.
 pub data Course { are_fooled: List<Bool> }
 
@@ -55,6 +58,16 @@ pub fn Course.zebra_at(self, position: Int, seconds: F64) -> Runner {
 pub fn Course.judged_by(self, seconds: F64) -> Int {
   reached = @keeper_at(seconds).x + judging_distance
   List.filled_by(@are_fooled.size, home_of).count(home => home <= reached)
+}
+
+// The position of the zebra whose remark is showing.
+pub fn Course.speaker_at(self, seconds: F64) -> Int? {
+  latest = @judged_by(seconds) - 1
+  if latest >= 0 and @keeper_at(seconds).x < home_of(latest) + speaking_distance {
+    latest
+  } else {
+    none
+  }
 }
 
 // This is 0 until `distance` is, and then curves up until it grows just as fast.

@@ -35,6 +35,14 @@ pub live judges: List<Watcher> = if @cast is some(cast) {
 
 live judge_count = if @cast is some(cast) { cast.course().judged_by(@seconds) } else { 0 }
 
+pub live speaker: Watcher? = if @cast is some(cast) and @speaker_position is some(position) {
+  cast.watchers[position]
+} else {
+  none
+}
+
+live speaker_position = @cast?.course().speaker_at(@seconds)
+
 // Someone who has asked for less motion goes straight to the end, and can still choose to watch.
 pub action trot(is_asked_for: Bool) {
   restart if running

@@ -69,6 +69,9 @@ view Report() {
       if drill.cast is none { "Zipping up…" } else { "Act natural…" }
     </h2>
     <p class="hint">"A zebra follows you if your stripes are at least half like its own."</p>
+    if drill.speaker is some(speaker) {
+      <span class="sr-only">"{speaker.zebra.name()} says: {speaker.remark()}"</span>
+    }
   } else {
     <h2 class="tally">
       if drill.judges.is_empty() {

@@ -203,3 +203,21 @@ test "every step fits a phone" {
     expect not tab.overflows_horizontally(css("html"))
   }
 }
+
+// The keeper goes 290 a second, and the zebras speak up when the keeper is at 460, 1080 and 1700.
+test "each zebra has its say as the keeper comes by" {
+  set_time_limit(120s)
+  tab = open_herd(three_designs())
+  run_drill(tab)
+  tab.click("Trot again")
+  wait(1s)
+  expect tab.texts(css(".report .sr-only")).is_empty()
+  for remark in [
+    "Humbug says: Morning, cousin!",
+    "Barcode says: Who let the horse in?",
+    "Half-done says: Wait for me!",
+  ] {
+    wait(2s)
+    expect tab.texts(css(".report .sr-only")) == [remark]
+  }
+}
