@@ -257,6 +257,9 @@ body {
   width: max-content;
   max-width: 50%;
   margin: 0;
+  padding: 0.2em 0.7em;
+  border-radius: 1em;
+  background: #f8f4e9;
   color: #5c5140;
   font: italic clamp(0.9rem, 1.8vw, 1.4rem) var(--font-heading);
   text-align: center;

@@ -17,6 +17,7 @@ test "one line on a blank suit stripes all of it that way" {
   expect inks(tab, "400,380 415,380 431,380 246,380 261,380") == "#.##."
   expect not tab.is_visible(invitation)
 
+  tab.click("Plain")
   tab.click("Blank suit")
   expect inks(tab, "400,380 415,380 431,380 246,380 261,380") == "....."
   expect tab.is_visible(invitation)
@@ -125,6 +126,7 @@ test "a slider's whole drag is one step to undo" {
 
 test "each slider sets its own part of the style" {
   tab = open_with(upright())
+  expect tab.is_disabled("Same marks, new stripes")
   for (slider, amount) in [
     ("Spacing", "48"), ("Boldness", "25"), ("Forking", "7"), ("Waviness", "100"),
   ] {
@@ -151,7 +153,8 @@ test "stripes grow outward from the first one" {
   tab.set_reduced_motion(false)
   tab.set_frame_rate(10)
   tab.click("Show my marks")
-  tab.click("Same marks, new stripes")
+  tab.click("Blank suit")
+  tab.click("Undo")
   expect inks(tab, "400,380 154,440") == ".."
   wait(350ms)
   expect inks(tab, "400,380 154,440") == "#."

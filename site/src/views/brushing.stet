@@ -37,6 +37,11 @@ pub view Brushing() {
   </div>
 }
 
+fn start_over() {
+  studio.clear()
+  hand.pick_up(:direction)
+}
+
 view Tools() {
   <section aria-label="Tools">
     <div class="tools" role="group" aria-label="Brush">
@@ -66,7 +71,7 @@ view Tools() {
       <button disabled={not studio.can_redo} on.click={studio.step_forward()}>
         <Icon name={icons.redo_2}/>"Redo"
       </button>
-      <button disabled={studio.design.marks.is_empty()} on.click={studio.clear()}>
+      <button disabled={studio.design.marks.is_empty()} on.click={start_over()}>
         "Blank suit"
       </button>
     </div>
@@ -105,7 +110,8 @@ view Styling() {
       amount={@style.waviness}
       on.slide={studio.try_style(Style { ..@style, waviness: value })}
     />
-    <button disabled={studio.design.is_blank()} on.click={studio.shuffle()}>
+    // With no waviness, the same marks would give much the same stripes.
+    <button disabled={studio.design.is_blank() or @style.waviness == 0} on.click={studio.shuffle()}>
       <Icon name={icons.dices}/>"Same marks, new stripes"
     </button>
   </section>

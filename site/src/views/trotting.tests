@@ -179,7 +179,8 @@ test "two tabs that run their drills together both add to the herd" {
   second.set_frame_rate(4)
   second.click(role(:tab, "Trot"))
   wait(1s)
-  first.click("Same marks, new stripes")
+  first.type("Spacing", "20")
+  first.press("enter")
   run_drill(first)
   wait(3s)
   expect saved_herd(first).size == 3 and saved_herd(first).has(upright())
