@@ -178,3 +178,21 @@ test "what's drawn keeps the rules" (seed: u32) {
     }
   }
 }
+
+fn crosses_itself(stripe: Stripe) -> Bool {
+  any later in 2..stripe.dabs.size - 1 {
+    any earlier in 0..later - 1 { stripe.step(later).meets(stripe.step(earlier)) }
+  }
+}
+
+test "no stripe crosses itself" (seed: u32) {
+  set_time_limit(120s)
+  var rng = random.new(seed)
+  expect not coat_for(doodle(edit rng, seed)).stripes.any(crosses_itself)
+}
+
+// A stripe in this one went round in a loop, and then forked across its own other end.
+test "a fork doesn't cut across its own stripe" {
+  var rng = random.new(103)
+  expect not coat_for(doodle(edit rng, 103)).stripes.any(crosses_itself)
+}

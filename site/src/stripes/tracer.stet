@@ -108,7 +108,8 @@ fn grow(
 
     if may_fork
         and neighbor is some(host)
-        and bend_into(host, place, heading, sketch, guide) is some(bend) {
+        and bend_into(host, place, heading, sketch, guide) is some(bend)
+        and not bends_into_itself(bend, points, other_arm, spacing * crowding) {
       return Arm { points: points + bend, end: :fork(host.line, bend.size) }
     }
   }
@@ -135,6 +136,12 @@ fn comes_round_to_itself(place: Vector, arm: [Vector], other_arm: [Vector], limi
   beyond_seed = other_arm[(recent - arm.size).clamp(0, other_arm.size)..]
   behind.any(point => point.distance_to(place) < limit)
     or beyond_seed.any(point => point.distance_to(place) < limit)
+}
+
+fn bends_into_itself(bend: [Vector], arm: [Vector], other_arm: [Vector], limit: F64) -> Bool {
+  any at in 0..bend.size {
+    comes_round_to_itself(bend[at], arm + bend[..at], other_arm, limit)
+  }
 }
 
 // Pulls an arm back until it doesn't end at a seam. It's none if nothing would be left.
