@@ -1,6 +1,11 @@
-import test_tabs { BrowserTab, css, role }
-import ../shapes/curves { is_inside, points }
-import ../helpers { color, inks, on_screen, open_with, upright }
+import test_tabs { BrowserTab, TestColor, css, role }
+import ../shapes/curves { distance_to_line, is_inside, points }
+import ../helpers { color, inks, on_screen, open_with, saved_design, stroke, upright }
+import ../rules/stripe { Stripe }
+import ../shapes/suit
+import ../stripes/grow { coat_for }
+import ../stripes/guide { depth_at }
+import ../stripes/samples
 
 with test_tabs
 
@@ -30,8 +35,8 @@ test "a blank suit has nothing to match" {
 }
 
 // A thread is tied to a stitch, which may be a little to one side of its stripe's middle.
-fn has_thread(tab: BrowserTab, x: F64) -> Bool {
-  [x - 1.5, x, x + 1.5].any(near => color(tab, near, 422.0).a > 100)
+fn has_thread(tab: BrowserTab, x: F64, y: F64 = 422.0) -> Bool {
+  [x - 1.5, x, x + 1.5].any(near => color(tab, near, y).a > 100)
 }
 
 // Pulled apart, the rump moves by -84,-28 and the back leg by -84,30.
@@ -73,4 +78,104 @@ test "the saved pattern has each part, with its stripes" {
   rump = paths[2].split_text("ZM").list().map(band => points(band))
   expect rump.count(band => is_inside(xy(277.0, 350.0), band)) == 1
   expect rump.count(band => is_inside(xy(292.0, 350.0), band)) == 0
+}
+
+fn paint(tab: BrowserTab, brush: Str, size: Str, line: Str) {
+  tab.click(brush)
+  tab.type("Brush size", size)
+  stroke(tab, line)
+}
+
+fn slide(tab: BrowserTab, slider: Str, amount: Str) {
+  tab.type(slider, amount)
+  tab.press("enter")
+}
+
+// Goes to the Seams step, and reads each seam's count.
+fn pair_counts(tab: BrowserTab) -> List<Int> {
+  tab.click(role(:tab, "Seams"))
+  tab.texts(css(".seams b")).map(count => count.cut(' ').0.to_int() else panic("not a count"))
+}
+
+// Barcode's stripes, which along the flank are only a pixel or two wide.
+fn open_thin_barcode() -> BrowserTab {
+  tab = open_with(samples.grevys)
+  paint(tab, "Fine", "40", "150,420 700,440")
+  slide(tab, "Boldness", "25")
+  tab
+}
+
+test "the suit of a first visit has 27 pairs" {
+  tab = open_with(samples.starter)
+  expect tab.is_visible("62 stripes, 10 forks")
+  expect pair_counts(tab) == [5, 3, 11, 3, 5]
+}
+
+test "thin stripes make as many pairs as bold ones" {
+  tab = open_thin_barcode()
+  expect tab.is_visible("100 stripes, 17 forks")
+  expect pair_counts(tab) == [4, 6, 25, 3, 15]
+  expect tab.texts(css("h2")) == ["53 matched pairs"]
+
+  tab.click(role(:tab, "Brush"))
+  slide(tab, "Boldness", "50")
+  expect pair_counts(tab)[1..] == [6, 25, 3, 15]
+}
+
+// Pulled apart, the middle of a thread is 23 to the left of where it crossed the chest, and 84 to
+// the left of where it crossed the haunch.
+test "thin stripes have threads" {
+  tab = open_thin_barcode()
+  tab.click(role(:tab, "Seams"))
+  expect has_thread(tab, 480.0 - 23.0, y: 449.0) and not has_thread(tab, 486.0 - 23.0, y: 449.0)
+  expect has_thread(tab, 568.0 - 23.0, y: 449.0)
+  expect has_thread(tab, 354.0 - 84.0, y: 432.0)
+}
+
+// Looks at the stripe where it's widest, away from the suit's outline and from any thread or fork.
+fn is_colored(tab: BrowserTab, stripe: Stripe) -> Bool {
+  in_plain_view = stripe.dabs.filter(dab => {
+    place = Vector.of(dab.ink.center)
+    dab.host is none and depth_at(place) > 2.0 and suit.distance_to_seam(place) > 6.0
+  })
+
+  widest = in_plain_view.max_by(dab => dab.ink.radius) else return false
+  place = Vector.of(widest.ink.center)
+  TestColor { r, b, .. } = color(tab, place.x, place.y)
+  Int(r) - Int(b) > 60
+}
+
+test "choosing a seam colors all of its thin stripes, and no others" {
+  set_time_limit(120s)
+  tab = open_thin_barcode()
+  stripes = coat_for(saved_design(tab)).stripes
+  tab.click(role(:tab, "Seams"))
+  tab.type("Pull apart", "0")
+  tab.click(css(".seams li:nth-child(3) button"))
+  colored = stripes.filter(stripe => is_colored(tab, stripe))
+  expect colored.size == 25
+
+  chest = suit.seams[2].stitches.map(Vector.of)
+  for stripe in colored {
+    expect stripe.dabs.any(dab => distance_to_line(Vector.of(dab.ink.center), chest) < 2.5)
+  }
+}
+
+test "a seam under a plain area has no pairs" {
+  tab = open_thin_barcode()
+  paint(tab, "Plain", "56", "430,445 750,420")
+  expect pair_counts(tab)[2..] == [0, 0, 11]
+  expect not has_thread(tab, 480.0 - 23.0, y: 449.0)
+}
+
+test "thin upright stripes all make pairs" {
+  tab = open_with(samples.starter)
+  tab.click("Blank suit")
+  slide(tab, "Spacing", "18")
+  slide(tab, "Boldness", "25")
+  slide(tab, "Waviness", "0")
+  stroke(tab, "410,300 410,400 410,500")
+  paint(tab, "Fine", "56", "430,440 740,420")
+  expect pair_counts(tab)[2] == 19
+  expect has_thread(tab, 432.0 - 23.0, y: 441.0) and has_thread(tab, 459.0 - 23.0, y: 445.0)
 }
