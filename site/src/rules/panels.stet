@@ -1,6 +1,6 @@
 // Cutting a coat into panels, and matching the stripes across the seams between them.
 import ./coat { Coat }
-import ./geometry { Point, clear_discs_share_nothing, cloth_height, cloth_width, is_within }
+import ./geometry { Point, Segment, clear_discs_share_nothing, cloth_height, cloth_width, is_within }
 import ./stripe { Stripe, is_away_from }
 
 // A piece of the suit. Its edge has all the stitches of the seams that it's sewn along.
@@ -106,6 +106,16 @@ data Run { stripe: Int, first: Int, last: Int }
 
 // Walks along a seam, and gives the middle of each run of stitches that one stripe covers.
 pub fn joins_along(stitches: [Point], coat: Coat) -> List<Join> {
+  // However thin a stripe is, it has a join if it goes over the seam.
+  claim every number, stripe in coat.stripes {
+    every step in 0..stripe.dabs.size {
+      every at in 1..stitches.size {
+        span = Segment { from: stitches[at - 1], to: stitches[at] }
+        if stripe.crosses(step, span) { result.any(join => join.stripe == number) }
+      }
+    }
+  }
+
   var runs = List<Run>()
   for at, stitch in stitches {
     stripe = coat.stripes.find_where(stripe => stripe.covers(stitch)) else continue

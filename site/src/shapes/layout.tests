@@ -1,5 +1,11 @@
-import ../stripes/grow { coat_for }
+import random
+import ../rules/cloth { Cloth, SpacingMap }
+import ../rules/geometry { Disc }
+import ../rules/stripe { Dab, Stripe }
+import ../stripes/design { mark }
+import ../stripes/grow { coat_for, doodle }
 import ../stripes/samples
+import ./curves { distance_to_line, heading_at, resampled }
 
 fn Piece.stripes_at(self, place: Vector) -> List<Int> {
   @prints.filter(print => is_inside(place, print.band)).map(print => print.stripe)
@@ -15,6 +21,118 @@ test "at each stitch both parts show the same one stripe, or neither shows any" 
     for stitch in seam.stitches {
       stripes = near.stripes_at(Vector.of(stitch))
       expect stripes.size <= 1 and stripes == far.stripes_at(Vector.of(stitch))
+    }
+  }
+}
+
+// Places a tenth of a pixel apart, all the way along each seam to just short of the outline.
+fn seam_walks() -> List<List<Vector>> {
+  suit.cutting_lines.map(line => {
+    resampled(line.map(stitch => stitch.snapped()), 0.1).filter(place => {
+      is_inside(place, suit.outline) and distance_to_line(place, suit.outline) > 0.2
+    })
+  })
+}
+
+// The stretches of a walk that the stripe is drawn on, joined up over gaps of a few steps or none.
+fn stretches_under(stripe: Stripe, walk: [Vector], widest_gap: Int) -> List<List<Vector>> {
+  band = band_around(stripe.dabs)
+  var stretches = List<List<Vector>>(), last_inked = 0
+  for start in 0..walk.size by 100 {
+    is_near = stripe.dabs.any(dab => {
+      Vector.of(dab.ink.center).distance_to(walk[start]) < F64(dab.ink.radius) / 10.0 + 15.0
+    })
+
+    if not is_near { continue }
+    for at in start..min(start + 100, walk.size) {
+      if not is_inside(walk[at], band) { continue }
+      if stretches.is_empty() or at - last_inked > widest_gap + 1 { stretches.push([]) }
+      stretches[stretches.size - 1].push(walk[at])
+      last_inked = at
+    }
+  }
+
+  stretches
+}
+
+// Holds the threads up to the stripes as they're drawn, without asking how they were found.
+fn expect_threads_match_drawing(coat: Coat, walks: [List<Vector>]) {
+  layout = Layout.of(coat)
+  for position, seam_match in layout.matches {
+    (walk, parts) = (walks[position], seam_match.seam.parts)
+
+    // Both ends of a thread are on its stripe and no other, at the seam.
+    for join in seam_match.joins {
+      place = Vector.of(join.stitch)
+      expect is_inside(place, suit.outline) and distance_to_line(place, walk) < 0.5
+      expect layout.pieces[Int(parts.0)].stripes_at(place) == [join.stripe]
+      expect layout.pieces[Int(parts.1)].stripes_at(place) == [join.stripe]
+    }
+
+    for number, stripe in coat.stripes {
+      threads =
+        seam_match.joins.filter(join => join.stripe == number).map(join => Vector.of(join.stitch))
+      expect_one_thread_each_time(stripe, threads, walk)
+    }
+  }
+}
+
+fn expect_one_thread_each_time(stripe: Stripe, threads: [Vector], walk: [Vector]) {
+  for stretch in stretches_under(stripe, walk, 0) {
+    expect threads.count(thread => distance_to_line(thread, stretch) < 0.5) <= 1
+  }
+
+  // Ink that comes back within 10 pixels may share a thread. It only barely touches if it lies on
+  // no more than 2 pixels of the seam, and its middle doesn't cross.
+  middle = stripe.dabs.map(dab => Vector.of(dab.ink.center))
+  for visit in stretches_under(stripe, walk, 100) {
+    is_plain = any at in 22..visit.size { visit[at].distance_to(visit[at - 22]) < 2.25 }
+    crosses = visit.any(place => distance_to_line(place, middle) < 0.05)
+    if is_plain or crosses {
+      expect threads.any(thread => distance_to_line(thread, visit) < 0.5)
+    }
+  }
+}
+
+test "the threads match the drawn stripes of any doodle, bold or thin" (seed: u32) {
+  set_time_limit(120s)
+  var rng = random.new(seed)
+  var design = doodle(edit rng, seed)
+  walks = seam_walks()
+  expect_threads_match_drawing(coat_for(design), walks)
+
+  design.marks.push(mark(:fine, "100,380 420,440 760,410 770,100", radius: 56))
+  design.style.boldness = 25
+  expect_threads_match_drawing(coat_for(design), walks)
+}
+
+// It's bound to be near a seam, often near one's end, and often almost in line with it. Its width
+// is anything from a hair's, and may grow as quickly as a stripe's does beside a plain area.
+fn stripe_near(walk: [Vector], edit rng: random.Rng) -> Stripe {
+  at = [rng.below(30), rng.below(walk.size), walk.size - 1 - rng.below(30)][rng.below(3)]
+  slant = if rng.below(3) == 0 { rng.normal() * 0.1 } else { rng.float() * 6.3 }
+  heading = heading_at(walk, at).turned(slant)
+  radius = 1 + rng.below([5, 20, 100][rng.below(3)])
+  growth = if rng.below(3) == 0 { rng.below(25) } else { 0 }
+  aside = if rng.below(3) == 0 { F64(radius) / 10.0 * rng.float() * 1.3 } else { 0.0 }
+  middle = walk[at] + heading * (rng.float() * 4.0) + heading.sideways() * aside
+  dabs = List.filled_by(31, step => {
+    center = (middle + heading * (F64(step - 15) * 4.0)).point()
+    Dab { ink: Disc { center, radius: (radius + (step - 15) * growth).clamp(1, 120) } }
+  })
+
+  Stripe { dabs, seed: 15 }
+}
+
+test "the threads match a stripe of any width, at any angle, anywhere along a seam" (seed: u32) {
+  set_time_limit(120s)
+  var rng = random.new(seed)
+  walks = seam_walks()
+  bare = Coat(Cloth { spacing: SpacingMap.of(_ => 200), plain_areas: [], stitches: suit.stitches })
+  for _ in 0..40 {
+    var coat = copy bare
+    if coat.add(stripe_near(walks[rng.below(5)], edit rng)) {
+      expect_threads_match_drawing(coat, walks)
     }
   }
 }

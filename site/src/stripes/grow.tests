@@ -67,7 +67,7 @@ test "a stripe tapers to a point at a plain area" {
 }
 
 // A design such as someone might doodle, with curling strokes of every brush.
-fn doodle(edit rng: random.Rng, seed: u32) -> Design {
+pub fn doodle(edit rng: random.Rng, seed: u32) -> Design {
   var marks = List<Mark>()
   for number in 0..1 + rng.below(14) {
     brush = if number == 0 { Brush.direction } else { Brush.all[rng.below(4)] }
