@@ -21,6 +21,7 @@ It's written in Stet, whose pages are experimental. It has only been tried in Ch
 - **They never enter an area marked plain,** whatever is painted over it later.
 - **A new stripe starts only where the gap exceeds the local spacing.** Both are measured from the middles of stripes. A switch on the page shows each start, with a ring of that size.
 - **Every stripe that reaches a seam has exactly one partner on the other side.** No stripe ends or forks at a seam. The seams are the five between the pieces. The suit's far side is the mirror image of the near one, so along the outline a stripe meets its own reflection.
+- **A stripe has one thread, and counts as one pair, each time that it meets a seam,** however thin it is. It meets a seam wherever its middle crosses, or its ink lies on a stitch. The stitches are 2 pixels apart, with a last one at the outline, so ink that only grazes the seam between two of them doesn't count. Ink that stays on the seam, or leaves it and is back within four stitches, is still the same pair.
 
 ## What's proved
 
@@ -30,6 +31,7 @@ A stripe is a row of round dabs of ink. The tracer proposes stripes, and **each 
 - No dab covers any point of the discs that make up the plain areas. Ink that's blended between two neighboring dabs is clear of any disc that they're both clear of.
 - Each stripe started farther than the local spacing from every dab of every earlier stripe.
 - If a stripe covers a stitch of a seam, then each piece that has that stitch is printed with exactly one stripe that covers it. No stripe's end or fork covers a stitch.
+- Each place where a stripe's middle crosses a seam belongs to exactly one of that stripe's pairs, as long as it has any width there.
 
 It's also proved that a design is welcomed into the herd just when it isn't blank and no zebra wears it already, and that the other zebras are left as they were. The proofs say nothing of a call that panics.
 
@@ -37,7 +39,8 @@ It's also proved that a design is welcomed into the herd just when it isn't blan
 
 - That the tracer follows your lines, fills the cloth, forks and tapers, and that none of its stripes is refused. That's tried on generated doodles.
 - Turning your marks into the plain discs and the local spacing, and that both pieces of each seam have all its stitches.
-- That the shapes that are drawn keep the rules as the dabs do, and the count of pairs at each seam.
+- That the shapes that are drawn keep the rules as the dabs do.
+- The rest of the threads: that a stripe's edge makes a pair too, which crossings share a pair, and that each thread is tied on its own stripe on both pieces, and never on bare cloth. That's compared with the drawn shapes, for bold and thin doodles and for single stripes of any width and angle.
 - How alike two coats are, the trot, saving, Undo and the rest of the page. The page tests read stripes back from the canvases.
 
 The rules are about the flat cloth. A trotting animal's stripes are drawn with half the detail and bend with its body, and nothing checks the rules there.
@@ -50,7 +53,7 @@ It's all in site/src.
 |-|-|
 | rules/ | The rules and their proofs, in whole numbers. Start with promises.stet and stripe.stet |
 | stripes/ | A design, the blend of its directions, and the tracer, which follows Jobard and Lefer's evenly spaced streamlines |
-| shapes/ | The sewing pattern, the outlines of stripes, and the poses |
+| shapes/ | The sewing pattern, the outlines of stripes, where they meet the seams, and the poses |
 | drill/ | The herd, its verdicts, and who is where during the trot |
 | art/ | Drawing on a canvas |
 | state/, views/ | The page |

@@ -38,7 +38,7 @@ fn draw_piece(pen: Pen, piece: Piece, picked: [Int]) {
 fn draw_threads(pen: Pen, seam_match: Match, apart: F64, picked: [Int]) {
   (first, second) = seam_match.seam.parts
   for join in seam_match.joins {
-    ends = [first, second].map(part => Vector.of(join.stitch) + shift_of(part) * apart)
+    ends = [first, second].map(part => join.place + shift_of(part) * apart)
     color = if picked.has(join.stripe) { "white" } else { thread_color }
     pen.line(ends, color, 2.0)
     for end in ends { pen.dot(end, 3.6, color) }

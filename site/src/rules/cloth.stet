@@ -34,5 +34,5 @@ pub fn SpacingMap.at(self, point: Point) -> Spacing {
 pub data Cloth {
   spacing: SpacingMap,
   plain_areas: List<Disc>,
-  stitches: List<Point>,  // Those of every seam, which are so close together that they make a line.
+  stitches: List<Point>,  // Those of every seam. A thin stripe can pass between two of them.
 }

@@ -17,6 +17,11 @@ pub data Point { x: Across, y: Down }
 pub data Disc { center: Point, radius: Radius }
 pub data Segment { from: Point, to: Point }
 
+// The piece of a line that runs from one of its points to the next.
+pub fn span_of(line: [Point], at: Int) -> Segment {
+  Segment { from: line[at], to: line[min(at + 1, line.size - 1)] }
+}
+
 pub fn square(n: Int) -> Int { n * n }
 
 pub fn distance_squared(a: Point, b: Point) -> Int { square(a.x - b.x) + square(a.y - b.y) }
@@ -57,7 +62,7 @@ fn Segment.splits(self, other: Segment) -> Bool {
 }
 
 // This is positive on one side of the segment's line, negative on the other, and zero on it.
-fn Segment.side_of(self, point: Point) -> Int {
+pub fn Segment.side_of(self, point: Point) -> Int {
   (@to.x - @from.x) * (point.y - @from.y) - (@to.y - @from.y) * (point.x - @from.x)
 }
 

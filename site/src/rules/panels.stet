@@ -1,13 +1,13 @@
 // Cutting a coat into panels, and matching the stripes across the seams between them.
 import ./coat { Coat }
-import ./geometry { Point, Segment, clear_discs_share_nothing, cloth_height, cloth_width, is_within }
+import ./geometry {
+  Point, Segment, clear_discs_share_nothing, cloth_height, cloth_width, is_within, longest_step,
+  span_of,
+}
 import ./stripe { Stripe, is_away_from }
 
 // A piece of the suit. Its edge has all the stitches of the seams that it's sewn along.
 pub data Panel { edge: List<Point> }
-
-// A place where a stripe goes over a seam.
-pub data Join { stripe: Int, stitch: Point }
 
 data Box { left: Int = cloth_width, right: Int = 0, top: Int = cloth_height, bottom: Int = 0 }
 
@@ -29,11 +29,28 @@ fn Box.is_reached_by(self, stripe: Stripe) -> Bool {
   stripe.dabs.any(dab => @has(dab.ink.center, margin: dab.ink.radius))
 }
 
-fn Panel.box(self) -> Box {
-  claim every point in @edge { result.has(point) }
+// The ink between two dabs can cut across a corner of the box, when neither of them reaches it.
+fn Box.is_within_a_step_of(self, stripe: Stripe) -> Bool {
+  claim every span: Segment {
+    if stripe.is_unbroken() and @has(span.from) and @has(span.to) and stripe.crosses(span) {
+      result
+    }
+  }
+
+  prove every at in 0..stripe.dabs.size {
+    if stripe.is_unbroken() {
+      is_within(stripe.step(at).from, stripe.step(at).to, longest_step)
+    }
+  }
+
+  stripe.dabs.any(dab => @has(dab.ink.center, margin: dab.ink.radius + longest_step))
+}
+
+fn Box.around(points: [Point]) -> Box {
+  claim every point in points { result.has(point) }
 
   var box = Box {}
-  for point in @edge {
+  for point in points {
     box = Box {
       left: min(box.left, point.x),
       right: max(box.right, point.x),
@@ -45,6 +62,32 @@ fn Panel.box(self) -> Box {
   box
 }
 
+// The numbers of all the stripes that might have ink on this line, in order.
+pub fn stripes_near(line: [Point], coat: Coat) -> List<Int> {
+  claim every number in result { 0 <= number < coat.stripes.size }
+  claim every later in 0..result.size {
+    every earlier in 0..later { result[earlier] < result[later] }
+  }
+
+  claim every number in 0..coat.stripes.size {
+    every at in 0..line.size {
+      if coat.stripes[number].crosses(span_of(line, at)) { result.has(number) }
+    }
+  }
+
+  box = Box.around(line)
+  var near = List<Int>()
+  for number, stripe in coat.stripes {
+    if box.is_within_a_step_of(stripe) { near.push(number) }
+  }
+
+  near
+}
+
+fn Panel.is_crossed_by(self, stripe: Stripe) -> Bool {
+  any at in 0..@edge.size { stripe.crosses(span_of(@edge, at)) }
+}
+
 // The numbers of the stripes to print on this panel, which is then trimmed to its edge.
 pub fn Panel.stripes_of(self, coat: Coat) -> List<Int> {
   claim every number in result { 0 <= number < coat.stripes.size }
@@ -54,10 +97,16 @@ pub fn Panel.stripes_of(self, coat: Coat) -> List<Int> {
     }
   }
 
-  box = @box()
+  claim every number in 0..coat.stripes.size {
+    if @is_crossed_by(coat.stripes[number]) { result.has(number) }
+  }
+
+  box = Box.around(@edge)
   var printed = List<Int>()
   for number, stripe in coat.stripes {
-    if box.is_reached_by(stripe) { printed.push(number) }
+    if box.is_reached_by(stripe) or (box.is_within_a_step_of(stripe) and @is_crossed_by(stripe)) {
+      printed.push(number)
+    }
   }
 
   printed
@@ -97,34 +146,4 @@ proof fn no_stitch_is_shared(coat: Coat, stitch: Point, later: Int, earlier: Int
     prove a.dabs[at].host is none or is_away_from(a.dabs[at].ink, stitch)
     clear_discs_share_nothing(a.dabs[at].ink, b.dabs[other].ink, stitch)
   }
-}
-
-// A stripe's edge is a little wavy, so one that runs along a seam may skip a few stitches.
-const most_skipped = 3
-
-data Run { stripe: Int, first: Int, last: Int }
-
-// Walks along a seam, and gives the middle of each run of stitches that one stripe covers.
-pub fn joins_along(stitches: [Point], coat: Coat) -> List<Join> {
-  // However thin a stripe is, it has a join if it goes over the seam.
-  claim every number, stripe in coat.stripes {
-    every step in 0..stripe.dabs.size {
-      every at in 1..stitches.size {
-        span = Segment { from: stitches[at - 1], to: stitches[at] }
-        if stripe.crosses(step, span) { result.any(join => join.stripe == number) }
-      }
-    }
-  }
-
-  var runs = List<Run>()
-  for at, stitch in stitches {
-    stripe = coat.stripes.find_where(stripe => stripe.covers(stitch)) else continue
-    if runs.last() is some(run) and run.stripe == stripe and at - run.last <= most_skipped + 1 {
-      runs[runs.size - 1].last = at
-    } else {
-      runs.push(Run { stripe, first: at, last: at })
-    }
-  }
-
-  runs.map(run => Join { stripe: run.stripe, stitch: stitches[(run.first + run.last) / 2] })
 }

@@ -24,8 +24,12 @@ pub fn Stripe.step(self, at: Int) -> Segment {
 
 pub fn Stripe.covers(self, point: Point) -> Bool { @dabs.any(dab => dab.ink.covers(point)) }
 
+pub fn Stripe.crosses(self, span: Segment) -> Bool {
+  any at in 0..@dabs.size { @step_crosses(at, span) }
+}
+
 // Whether this step of the middle line meets the span, and has any ink to show for it.
-pub fn Stripe.crosses(self, at: Int, span: Segment) -> Bool {
+pub fn Stripe.step_crosses(self, at: Int, span: Segment) -> Bool {
   @step(at).meets(span)
     and (@dabs[at].ink.radius > 0 or @dabs[min(at + 1, @dabs.size - 1)].ink.radius > 0)
 }

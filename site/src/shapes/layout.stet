@@ -1,8 +1,8 @@
 // The five parts, cut out of a coat and laid apart from each other.
 import ../rules/coat { Coat }
-import ../rules/panels { Join, joins_along }
 import ./bands { band_around }
 import ./curves { is_inside }
+import ./joins { Join, joins_along }
 import ./suit { Part, Seam }
 import ./vector { Vector, xy }
 
@@ -16,7 +16,7 @@ pub data Layout { pieces: List<Piece>, matches: List<Match> }
 pub fn Layout.of(coat: Coat) -> Layout {
   Layout {
     pieces: Part.all.map(part => cut_out(part, coat)),
-    matches: suit.seams.map(seam => Match { seam, joins: joins_along(seam.stitches, coat) }),
+    matches: suit.seams.map(seam => Match { seam, joins: joins_along(seam.line, coat) }),
   }
 }
 

@@ -63,15 +63,14 @@ fn expect_threads_match_drawing(coat: Coat, walks: [List<Vector>]) {
 
     // Both ends of a thread are on its stripe and no other, at the seam.
     for join in seam_match.joins {
-      place = Vector.of(join.stitch)
+      place = join.place
       expect is_inside(place, suit.outline) and distance_to_line(place, walk) < 0.5
       expect layout.pieces[Int(parts.0)].stripes_at(place) == [join.stripe]
       expect layout.pieces[Int(parts.1)].stripes_at(place) == [join.stripe]
     }
 
     for number, stripe in coat.stripes {
-      threads =
-        seam_match.joins.filter(join => join.stripe == number).map(join => Vector.of(join.stitch))
+      threads = seam_match.joins.filter(join => join.stripe == number).map(join => join.place)
       expect_one_thread_each_time(stripe, threads, walk)
     }
   }

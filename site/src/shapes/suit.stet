@@ -45,11 +45,24 @@ pub fn Part.edge(self) -> List<Vector> {
 
 pub fn Part.panel(self) -> Panel { Panel { edge: @edge().map(corner => corner.point()) } }
 
-pub data Seam { parts: (Part, Part), stitches: List<Point> }
+pub data Seam {
+  parts: (Part, Part),
+  stitches: List<Point>,
+  line: List<Point>,  // The same, with one more wherever the seam ends at the outline.
+}
 
-fn seam(first: Part, second: Part, line: [Vector]) -> Seam {
-  on_the_suit = line.filter(stitch => is_inside(stitch, outline))
-  Seam { parts: (first, second), stitches: on_the_suit.map(stitch => stitch.point()) }
+fn seam(first: Part, second: Part, cut: [Vector]) -> Seam {
+  on_the_suit = cut.filter(stitch => is_inside(stitch, outline)).map(stitch => stitch.point())
+  line = hem_stitch(cut) + on_the_suit + hem_stitch(cut.reversed())
+  Seam { parts: (first, second), stitches: on_the_suit, line }
+}
+
+// The point where a cut comes onto the suit. There's none if it starts there.
+fn hem_stitch(cut: [Vector]) -> List<Point> {
+  at = cut.find_where(stitch => is_inside(stitch, outline)) else panic("a seam is on the suit")
+  if at == 0 { return [] }
+  way_in = resampled(cut[at - 1..=at], 1.0 / tenths).map(place => place.snapped())
+  [(way_in.first_where(place => is_inside(place, outline)) else cut[at]).point()]
 }
 
 pub const seams: List<Seam> = [

@@ -1,3 +1,4 @@
+import ./curves { distance_to_line }
 import ./vector { xy }
 
 // The whole line that each of the seams is cut along, even where it's past the outline.
@@ -10,6 +11,15 @@ test "both panels of a seam have all its stitches" {
     for part in [seam.parts.0, seam.parts.1] {
       edge = part.panel().edge
       expect seam.stitches.all(stitch => edge.has(stitch) and stitches.has(stitch))
+    }
+  }
+}
+
+test "a seam's line goes on from its stitches to the outline" {
+  for seam in seams {
+    expect seam.stitches.all(stitch => seam.line.has(stitch))
+    for end in [seam.line[0], seam.line[seam.line.size - 1]].map(Vector.of) {
+      expect end == xy(420.0, 440.0) or distance_to_line(end, outline) < 0.2
     }
   }
 }
