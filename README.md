@@ -30,7 +30,9 @@ A stripe is a row of round dabs of ink. The tracer proposes stripes, and **each 
 - The middle lines of two stripes have no point in common, even at a fork. Their dabs share a point only where the later one is marked as forking from the earlier.
 - No dab covers any point of the discs that make up the plain areas. Ink that's blended between two neighboring dabs is clear of any disc that they're both clear of.
 - Each stripe started farther than the local spacing from every dab of every earlier stripe.
-- If a stripe covers a stitch of a seam, then each piece that has that stitch is printed with exactly one stripe that covers it. No stripe's end or fork covers a stitch.
+- If one of a stripe's dabs covers a stitch of a seam, then each piece that has that stitch is printed with exactly one stripe whose dabs cover it.
+- However thin a stripe is, wherever its middle goes over a piece's edge, the piece is printed with it, and with no other stripe whose middle is there. A stretch of stripe that has no width at all doesn't count.
+- No stripe ends or forks within 5 pixels of a stitch, and no end or fork covers one.
 - Each place where a stripe's middle crosses a seam belongs to exactly one of that stripe's pairs, as long as it has any width there.
 
 It's also proved that a design is welcomed into the herd just when it isn't blank and no zebra wears it already, and that the other zebras are left as they were. The proofs say nothing of a call that panics.
@@ -38,9 +40,9 @@ It's also proved that a design is welcomed into the herd just when it isn't blan
 ## What's only tested
 
 - That the tracer follows your lines, fills the cloth, forks and tapers, and that none of its stripes is refused. That's tried on generated doodles.
-- Turning your marks into the plain discs and the local spacing, and that both pieces of each seam have all its stitches.
+- Turning your marks into the plain discs and the local spacing, that both pieces of each seam have all its stitches, and that a seam is followed right up to the outline. The proofs about ends and forks leave out that last, short stitch.
 - That the shapes that are drawn keep the rules as the dabs do.
-- The rest of the threads: that a stripe's edge makes a pair too, which crossings share a pair, and that each thread is tied on its own stripe on both pieces, and never on bare cloth. That's compared with the drawn shapes, for bold and thin doodles and for single stripes of any width and angle.
+- The rest of the threads: that a stripe's edge makes a pair too and is printed on both pieces, which crossings share a pair, and that each thread is tied on its own stripe on both pieces, and never on bare cloth. That's compared with the drawn shapes, for bold and thin doodles and for single stripes of any width and angle.
 - How alike two coats are, the trot, saving, Undo and the rest of the page. The page tests read stripes back from the canvases.
 
 The rules are about the flat cloth. A trotting animal's stripes are drawn with half the detail and bend with its body, and nothing checks the rules there.

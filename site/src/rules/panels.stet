@@ -1,9 +1,10 @@
 // Cutting a coat into panels, and matching the stripes across the seams between them.
 import ./coat { Coat }
 import ./geometry {
-  Point, Segment, clear_discs_share_nothing, cloth_height, cloth_width, is_within, longest_step,
-  span_of,
+  Point, Segment, Shares, along, segments_meet_at_a_common_point, clear_discs_share_nothing,
+  cloth_height, cloth_width, is_within, longest_step, span_of,
 }
+import ./promises { stripes_never_cross }
 import ./stripe { Stripe, is_away_from }
 
 // A piece of the suit. Its edge has all the stitches of the seams that it's sewn along.
@@ -145,5 +146,55 @@ proof fn no_stitch_is_shared(coat: Coat, stitch: Point, later: Int, earlier: Int
   } by {
     prove a.dabs[at].host is none or is_away_from(a.dabs[at].ink, stitch)
     clear_discs_share_nothing(a.dabs[at].ink, b.dabs[other].ink, stitch)
+  }
+}
+
+// A thin stripe may cover no stitch at all. So take any span of the far panel's edge, and any point
+// on it that a stripe's middle goes through. Then among the stripes on the far panel, exactly one
+// has its middle there.
+pub proof fn each_crossing_has_one_partner(
+  coat: Coat,
+  far: Panel,
+  span: Int,
+  number: Int,
+  at: Int,
+  shares: Shares,
+) {
+  require 0 <= span < far.edge.size
+  require 0 <= number < coat.stripes.size, 0 <= at < coat.stripes[number].dabs.size
+
+  spec stripe = coat.stripes[number]
+  spec place = along(span_of(far.edge, span), shares.second, shares.whole)
+
+  require stripe.has_ink_on(at), along(stripe.step(at), shares.first, shares.whole) == place
+
+  claim if far.stripes_of(coat) returns printed {
+    printed.has(number) and every other in printed {
+      every step in 0..coat.stripes[other].dabs.size {
+        every part in 0..=shares.whole {
+          if along(coat.stripes[other].step(step), part, shares.whole) == place { other == number }
+        }
+      }
+    }
+  }
+
+  segments_meet_at_a_common_point(stripe.step(at), span_of(far.edge, span), shares)
+  prove stripe.crosses(span_of(far.edge, span))
+  prove every other in 0..coat.stripes.size {
+    every step in 0..coat.stripes[other].dabs.size {
+      every part in 0..=shares.whole {
+        if along(coat.stripes[other].step(step), part, shares.whole) == place { other == number }
+      }
+    }
+  } by {
+    if other < number {
+      stripes_never_cross(coat, number, at, other, step, Shares { ..shares, second: part })
+    } else if other > number {
+      stripes_never_cross(coat, other, step, number, at, Shares {
+        first: part,
+        second: shares.first,
+        whole: shares.whole,
+      })
+    }
   }
 }

@@ -1,5 +1,5 @@
-// What must never happen to any coat, said without the checks that `Coat.add` uses. The promise
-// about seams is in panels.stet.
+// What must never happen to any coat, said without the checks that `Coat.add` uses. The promises
+// about partners are in panels.stet.
 import ./coat { Coat }
 import ./geometry {
   Point, Shares, along, clear_discs_share_nothing, distance_squared,
@@ -68,5 +68,17 @@ pub proof fn stripes_start_in_gaps(coat: Coat, later: Int, earlier: Int) {
   spec start = coat.stripes[later].start()
   claim every dab in coat.stripes[earlier].dabs {
     distance_squared(start, dab.ink.center) > square(coat.cloth.spacing.at(start))
+  }
+}
+
+// However thin a stripe is, it doesn't end or fork within 5 pixels of a stitch.
+pub proof fn stripes_run_through_seams(coat: Coat, number: Int, at: Int) {
+  require 0 <= number < coat.stripes.size, 0 <= at < coat.stripes[number].dabs.size
+
+  spec dabs = coat.stripes[number].dabs
+  claim if at == 0 or at == dabs.size - 1 or dabs[at].host is not none {
+    every stitch in coat.cloth.stitches {
+      distance_squared(dabs[at].ink.center, stitch) > square(50) and not dabs[at].ink.covers(stitch)
+    }
   }
 }

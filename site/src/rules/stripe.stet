@@ -30,8 +30,11 @@ pub fn Stripe.crosses(self, span: Segment) -> Bool {
 
 // Whether this step of the middle line meets the span, and has any ink to show for it.
 pub fn Stripe.step_crosses(self, at: Int, span: Segment) -> Bool {
-  @step(at).meets(span)
-    and (@dabs[at].ink.radius > 0 or @dabs[min(at + 1, @dabs.size - 1)].ink.radius > 0)
+  @step(at).meets(span) and @has_ink_on(at)
+}
+
+pub fn Stripe.has_ink_on(self, step: Int) -> Bool {
+  @dabs[step].ink.radius > 0 or @dabs[min(step + 1, @dabs.size - 1)].ink.radius > 0
 }
 
 pub fn Stripe.fork_count(self) -> Int {

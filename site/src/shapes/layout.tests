@@ -4,6 +4,7 @@ import ../rules/geometry { Disc }
 import ../rules/stripe { Dab, Stripe }
 import ../stripes/design { mark }
 import ../stripes/grow { coat_for, doodle }
+import ../stripes/guide { depth_at }
 import ../stripes/samples
 import ./curves { distance_to_line, heading_at, resampled }
 
@@ -29,13 +30,14 @@ test "at each stitch both parts show the same one stripe, or neither shows any" 
 fn seam_walks() -> List<List<Vector>> {
   suit.cutting_lines.map(line => {
     resampled(line.map(stitch => stitch.snapped()), 0.1).filter(place => {
-      is_inside(place, suit.outline) and distance_to_line(place, suit.outline) > 0.2
+      depth_at(place) > 15.0
+        or (is_inside(place, suit.outline) and distance_to_line(place, suit.outline) > 0.2)
     })
   })
 }
 
-// The stretches of a walk that the stripe is drawn on, joined up over gaps of a few steps or none.
-fn stretches_under(stripe: Stripe, walk: [Vector], widest_gap: Int) -> List<List<Vector>> {
+// The unbroken stretches of a walk that the stripe is drawn on.
+fn stretches_under(stripe: Stripe, walk: [Vector]) -> List<List<Vector>> {
   band = band_around(stripe.dabs)
   var stretches = List<List<Vector>>(), last_inked = 0
   for start in 0..walk.size by 100 {
@@ -46,7 +48,7 @@ fn stretches_under(stripe: Stripe, walk: [Vector], widest_gap: Int) -> List<List
     if not is_near { continue }
     for at in start..min(start + 100, walk.size) {
       if not is_inside(walk[at], band) { continue }
-      if stretches.is_empty() or at - last_inked > widest_gap + 1 { stretches.push([]) }
+      if stretches.is_empty() or at > last_inked + 1 { stretches.push([]) }
       stretches[stretches.size - 1].push(walk[at])
       last_inked = at
     }
@@ -60,31 +62,40 @@ fn expect_threads_match_drawing(coat: Coat, walks: [List<Vector>]) {
   layout = Layout.of(coat)
   for position, seam_match in layout.matches {
     (walk, parts) = (walks[position], seam_match.seam.parts)
+    (near, far) = (layout.pieces[Int(parts.0)], layout.pieces[Int(parts.1)])
 
     // Both ends of a thread are on its stripe and no other, at the seam.
     for join in seam_match.joins {
       place = join.place
       expect is_inside(place, suit.outline) and distance_to_line(place, walk) < 0.5
-      expect layout.pieces[Int(parts.0)].stripes_at(place) == [join.stripe]
-      expect layout.pieces[Int(parts.1)].stripes_at(place) == [join.stripe]
+      expect near.stripes_at(place) == [join.stripe] and far.stripes_at(place) == [join.stripe]
     }
 
     for number, stripe in coat.stripes {
       threads = seam_match.joins.filter(join => join.stripe == number).map(join => join.place)
-      expect_one_thread_each_time(stripe, threads, walk)
+      stretches = stretches_under(stripe, walk)
+      expect_one_thread_each_time(stripe, threads, stretches)
+      for piece in [near, far] {
+        expect stretches.is_empty() or piece.prints.any(print => print.stripe == number)
+      }
     }
   }
 }
 
-fn expect_one_thread_each_time(stripe: Stripe, threads: [Vector], walk: [Vector]) {
-  for stretch in stretches_under(stripe, walk, 0) {
+fn expect_one_thread_each_time(stripe: Stripe, threads: [Vector], stretches: [List<Vector>]) {
+  // Ink that comes back within 10 pixels may share a thread.
+  var visits = List<List<Vector>>()
+  for stretch in stretches {
     expect threads.count(thread => distance_to_line(thread, stretch) < 0.5) <= 1
+    comes_back = visits.last()?.last() is some(left) and left.distance_to(stretch[0]) <= 10.1
+    if not comes_back { visits.push([]) }
+    visits[visits.size - 1].extend(stretch)
   }
 
-  // Ink that comes back within 10 pixels may share a thread. It only barely touches if it lies on
-  // no more than 2 pixels of the seam, and its middle doesn't cross.
+  // It only barely touches if it lies on no more than 2 pixels of the seam, and its middle doesn't
+  // cross.
   middle = stripe.dabs.map(dab => Vector.of(dab.ink.center))
-  for visit in stretches_under(stripe, walk, 100) {
+  for visit in visits {
     is_plain = any at in 22..visit.size { visit[at].distance_to(visit[at - 22]) < 2.25 }
     crosses = visit.any(place => distance_to_line(place, middle) < 0.05)
     if is_plain or crosses {
