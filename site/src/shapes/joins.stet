@@ -5,7 +5,7 @@ import ../rules/geometry { Point, Segment, span_of }
 import ../rules/panels { stripes_near }
 import ../rules/stripe { Stripe }
 import ./bands { band_around }
-import ./curves { is_inside }
+import ./curves { distance_to_line, is_inside }
 import ./vector { Vector }
 
 // A stripe's edge is a little wavy, so one that runs along a seam may skip a few stitches.
@@ -87,12 +87,13 @@ fn runs_under(stripe: Stripe, band: [Vector], stitches: [Point]) -> List<Run> {
   runs
 }
 
-// That's the middle one of the stitches under the stripe. With fewer than three, it could be at the
-// stripe's very edge, so it's better to go where the middle line crosses.
+// That's the middle one of the stitches under the stripe, if it's a pixel or more inside the ink.
+// Otherwise it's where the stripe's middle crosses, if it does.
 fn place_to_tie(run: Run, stripe: Stripe, band: [Vector], stitches: [Point]) -> Vector {
   inked = stitches[run.first..=run.last].map(Vector.of).filter(stitch => is_inside(stitch, band))
-  if inked.size < 3 and crossing_in(run, stripe, stitches) is some(place) { return place }
-  inked[(inked.size - 1) / 2]
+  middle = inked.get((inked.size - 1) / 2)
+  if middle is some(stitch) and distance_to_line(stitch, band) >= 1.0 { return stitch }
+  crossing_in(run, stripe, stitches) else middle else panic("a run has ink or a crossing")
 }
 
 fn crossing_in(run: Run, stripe: Stripe, stitches: [Point]) -> Vector? {

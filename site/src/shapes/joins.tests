@@ -66,3 +66,8 @@ test "a thread isn't tied in the gap that a stripe skips" {
     else panic("there should be one thread")
   expect thread.x <= 100.0 or thread.x >= 106.0
 }
+
+test "a thread is tied where its stripe crosses, and not where its edge comes back" {
+  expect threads_of(through("101,180 101,204 105,204 107,200.2 121,200.2 121,220", 4))
+    == [xy(101.0, 200.0)]
+}

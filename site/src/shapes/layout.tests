@@ -6,7 +6,7 @@ import ../stripes/design { mark }
 import ../stripes/grow { coat_for, doodle }
 import ../stripes/guide { depth_at }
 import ../stripes/samples
-import ./curves { distance_to_line, heading_at, resampled }
+import ./curves { distance_to_line, heading_at, length_of, resampled }
 
 fn Piece.stripes_at(self, place: Vector) -> List<Int> {
   @prints.filter(print => is_inside(place, print.band)).map(print => print.stripe)
@@ -26,10 +26,13 @@ test "at each stitch both parts show the same one stripe, or neither shows any" 
   }
 }
 
-// Places a tenth of a pixel apart, all the way along each seam to just short of the outline.
+// Places a tenth of a pixel apart, through every stitch of each seam to just short of the outline.
 fn seam_walks() -> List<List<Vector>> {
   suit.cutting_lines.map(line => {
-    resampled(line.map(stitch => stitch.snapped()), 0.1).filter(place => {
+    stitches = line.map(stitch => stitch.snapped())
+    var walk = stitches[..1].list()
+    for at in 1..stitches.size { walk.extend(resampled(stitches[at - 1..=at], 0.1)[1..]) }
+    walk.filter(place => {
       depth_at(place) > 15.0
         or (is_inside(place, suit.outline) and distance_to_line(place, suit.outline) > 0.2)
     })
@@ -96,7 +99,7 @@ fn expect_one_thread_each_time(stripe: Stripe, threads: [Vector], stretches: [Li
   // cross.
   middle = stripe.dabs.map(dab => Vector.of(dab.ink.center))
   for visit in visits {
-    is_plain = any at in 22..visit.size { visit[at].distance_to(visit[at - 22]) < 2.25 }
+    is_plain = stretches.any(stretch => visit.has(stretch[0]) and length_of(stretch) > 2.1)
     crosses = visit.any(place => distance_to_line(place, middle) < 0.05)
     if is_plain or crosses {
       expect threads.any(thread => distance_to_line(thread, visit) < 0.5)
@@ -134,8 +137,7 @@ fn stripe_near(walk: [Vector], edit rng: random.Rng) -> Stripe {
   Stripe { dabs, seed: 15 }
 }
 
-test "the threads match a stripe of any width, at any angle, anywhere along a seam" (seed: u32) {
-  set_time_limit(120s)
+fn try_single_stripes(seed: u32) {
   var rng = random.new(seed)
   walks = seam_walks()
   bare = Coat(Cloth { spacing: SpacingMap.of(_ => 200), plain_areas: [], stitches: suit.stitches })
@@ -145,4 +147,15 @@ test "the threads match a stripe of any width, at any angle, anywhere along a se
       expect_threads_match_drawing(coat, walks)
     }
   }
+}
+
+test "the threads match a stripe of any width, at any angle, anywhere along a seam" (seed: u32) {
+  set_time_limit(120s)
+  try_single_stripes(seed)
+}
+
+// In each of these a hair crosses a seam, and then swells until its edge grazes the seam's end.
+test "a thread isn't tied to a speck of ink at the outline" {
+  try_single_stripes(25957)
+  try_single_stripes(707236162)
 }
