@@ -127,6 +127,8 @@ proof fn triangle_inequality(ax: Int, ay: Int, a: Int, bx: Int, by: Int, b: Int)
 
   spec dot = ax * bx + ay * by
   spec cross = ax * by - ay * bx
+
+  // This is why the dot product is no more than the product of the two lengths.
   prove dot * dot + cross * cross == (ax * ax + ay * ay) * (bx * bx + by * by)
   products_keep_order(ax * ax + ay * ay, a * a, bx * bx + by * by, b * b)
   prove dot * dot <= (a * b) * (a * b)

@@ -179,7 +179,6 @@ pub proof fn each_crossing_has_one_partner(
   }
 
   segments_meet_at_a_common_point(stripe.step(at), span_of(far.edge, span), shares)
-  prove stripe.crosses(span_of(far.edge, span))
   prove every other in 0..coat.stripes.size {
     every step in 0..coat.stripes[other].dabs.size {
       every part in 0..=shares.whole {
