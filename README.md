@@ -40,7 +40,7 @@ It's also proved that a design is welcomed into the herd just when it isn't blan
 ## What's only tested
 
 - That the tracer follows your lines, fills the cloth, forks and tapers, and that none of its stripes is refused. That's tried on generated doodles.
-- Turning your marks into the plain discs and the local spacing, that both pieces of each seam have all its stitches, and that a seam is followed right up to the outline. The proofs about ends and forks leave out that last, short stitch.
+- Turning your marks into the plain discs and the local spacing, that both pieces of each seam have all its stitches, and that a seam is followed right up to the outline. What's proved about stitches leaves out the last one, at the outline.
 - That the shapes that are drawn keep the rules as the dabs do.
 - The rest of the threads: that a stripe's edge makes a pair too and is printed on both pieces, which crossings share a pair, and that each thread is tied on its own stripe on both pieces, and never on bare cloth. That's compared with the drawn shapes, for bold and thin doodles and for single stripes of any width and angle.
 - How alike two coats are, the trot, saving, Undo and the rest of the page. The page tests read stripes back from the canvases.
