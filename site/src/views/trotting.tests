@@ -1,5 +1,5 @@
 import json
-import test_tabs { BrowserTab, becomes_true, css, open_tab, role, wait }
+import test_tabs { BrowserTab, css, open_tab, role, wait }
 import ../drill/herd { Herd }
 import ../helpers { open_with, saved_design, upright }
 import ../shapes/vector { Vector, xy }
@@ -186,11 +186,24 @@ test "two tabs that run their drills together both add to the herd" {
   expect saved_herd(first).size == 3 and saved_herd(first).has(upright())
 }
 
+// The browser encodes a photo in real time, while the test's clock skips any wait that has no timer
+// in it. So this looks again and again, which takes about a real millisecond each time.
+fn wait_for_download(tab: BrowserTab) {
+  for _ in 0..20_000 {
+    if not tab.downloads().is_empty() { return }
+    wait(1ms)
+  }
+}
+
+// The larger photo is slow enough to encode that it's seldom there at the first look.
 test "a photo of the drill can be saved" {
+  set_time_limit(120s)
   tab = open_herd(three_designs()[..1])
+  if each(false, true) { tab.resize(2000, 1200, pixel_ratio: 2.0) }
   run_drill(tab)
   tab.click("Take a photo")
-  expect becomes_true(10s, () => tab.downloads().size == 1)
+  wait_for_download(tab)
+  expect tab.downloads().size == 1
   photo = copy tab.downloads()[0]
   expect photo.name == "escape-drill.png" and photo.body[1..4] == "PNG".bytes
 }
