@@ -16,7 +16,7 @@ pub data Layout { pieces: List<Piece>, matches: List<Match> }
 pub fn Layout.of(coat: Coat) -> Layout {
   Layout {
     pieces: Part.all.map(part => cut_out(part, coat)),
-    matches: suit.seams.map(seam => Match { seam, joins: joins_along(seam.line, coat) }),
+    matches: suit.seams.map(seam => Match { seam, joins: joins_along(seam.stitches, coat) }),
   }
 }
 

@@ -15,7 +15,19 @@ pub const outline: List<Vector> = curve("""
 
 const stitch_length = 2.0
 
-fn sewn(text: Str) -> List<Vector> { resampled(curve(text), stitch_length) }
+fn sewn(text: Str) -> List<Vector> {
+  cut = resampled(curve(text), stitch_length)
+  hemmed(hemmed(cut).reversed()).reversed()
+}
+
+// Adds a stitch at the point where a cut comes onto the suit, unless it starts there.
+fn hemmed(take cut: List<Vector>) -> List<Vector> {
+  at = cut.find_where(stitch => is_inside(stitch, outline)) else panic("a seam is on the suit")
+  if at == 0 { return cut }
+  way_in = resampled(cut[at - 1..=at], 1.0 / tenths).map(place => place.snapped())
+  if way_in.first_where(place => is_inside(place, outline)) is some(hem) { cut.insert(at, hem) }
+  cut
+}
 
 // Each seam runs a little past the outline. All but the collar start in the middle of the flank.
 const collar = sewn("786,60 768,150 764,250 792,350")
@@ -45,24 +57,11 @@ pub fn Part.edge(self) -> List<Vector> {
 
 pub fn Part.panel(self) -> Panel { Panel { edge: @edge().map(corner => corner.point()) } }
 
-pub data Seam {
-  parts: (Part, Part),
-  stitches: List<Point>,
-  line: List<Point>,  // The same, with one more wherever the seam ends at the outline.
-}
+pub data Seam { parts: (Part, Part), stitches: List<Point> }
 
 fn seam(first: Part, second: Part, cut: [Vector]) -> Seam {
-  on_the_suit = cut.filter(stitch => is_inside(stitch, outline)).map(stitch => stitch.point())
-  line = hem_stitch(cut) + on_the_suit + hem_stitch(cut.reversed())
-  Seam { parts: (first, second), stitches: on_the_suit, line }
-}
-
-// The point where a cut comes onto the suit. There's none if it starts there.
-fn hem_stitch(cut: [Vector]) -> List<Point> {
-  at = cut.find_where(stitch => is_inside(stitch, outline)) else panic("a seam is on the suit")
-  if at == 0 { return [] }
-  way_in = resampled(cut[at - 1..=at], 1.0 / tenths).map(place => place.snapped())
-  [(way_in.first_where(place => is_inside(place, outline)) else cut[at]).point()]
+  on_the_suit = cut.filter(stitch => is_inside(stitch, outline))
+  Seam { parts: (first, second), stitches: on_the_suit.map(stitch => stitch.point()) }
 }
 
 pub const seams: List<Seam> = [

@@ -15,10 +15,9 @@ test "both panels of a seam have all its stitches" {
   }
 }
 
-test "a seam's line goes on from its stitches to the outline" {
+test "a seam's stitches go right up to the outline" {
   for seam in seams {
-    expect seam.stitches.all(stitch => seam.line.has(stitch))
-    for end in [seam.line[0], seam.line[seam.line.size - 1]].map(Vector.of) {
+    for end in [seam.stitches[0], seam.stitches[seam.stitches.size - 1]].map(Vector.of) {
       expect end == xy(420.0, 440.0) or distance_to_line(end, outline) < 0.2
     }
   }

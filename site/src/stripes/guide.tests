@@ -1,3 +1,4 @@
+import ../rules/coat { Coat, straight }
 import ../shapes/vector { xy }
 import ./design { mark }
 
@@ -34,4 +35,12 @@ test "room is the distance to a plain mark's edge" {
   guide = guide_with([mark(:plain, "400,400", radius: 30)])
   expect guide.room_at(xy(450.0, 400.0)).is_near(20.0, 0.01)
   expect guide.room_at(xy(400.0, 400.0)) < 0.0
+}
+
+// The haunch's seam comes to the outline from the right, so only its last stitch is this near.
+test "a stripe may not end beside the stitch at the outline" {
+  hem = suit.seams[4].stitches.last() else panic("a seam has stitches")
+  var coat = Coat(guide_with([]).cloth)
+  expect not coat.add(straight(hem.x - 50, hem.y, -40, 0))
+  expect coat.add(straight(hem.x - 51, hem.y, -40, 0))
 }
