@@ -21,6 +21,7 @@ pub type Coat {
       @stripes[later].can_follow(@stripes[earlier], earlier, @cloth)
     }
   }
+  claim every number in 0..@stripes.size { @stripes[number].reaches_its_hosts(@stripes[..number]) }
   claim every number in 0..@stripes.size { @index.has_all(@stripes[number], number) }
 
 pub fn Coat.new(take cloth: Cloth) -> Coat {
@@ -41,6 +42,7 @@ pub fn Coat.add(edit self, take stripe: Stripe) -> Bool {
 
 pub spec fn Coat.has_room_for(self, stripe: Stripe) -> Bool {
   stripe.suits(@cloth)
+    and stripe.reaches_its_hosts(@stripes)
     and every number in 0..@stripes.size { stripe.can_follow(@stripes[number], number, @cloth) }
 }
 
@@ -48,6 +50,7 @@ fn Coat.accepts(self, stripe: Stripe) -> Bool {
   claim result == @has_room_for(stripe)
 
   stripe.suits(@cloth)
+    and stripe.reaches_its_hosts(@stripes)
     and @has_gap_at(stripe.start())
     and every at in 0..stripe.dabs.size { @has_room_for_dab(stripe, at) }
 }

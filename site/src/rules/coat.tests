@@ -15,8 +15,8 @@ pub fn straight(x: Int, y: Int, dx: Int, dy: Int, radius: Radius = 50) -> Stripe
   Stripe { dabs: centers.map(center => Dab { ink: Disc { center, radius } }), seed: 0 }
 }
 
-fn forking(take stripe: Stripe, host: Int) -> Stripe {
-  for edit dab in stripe.dabs[15..] { dab.host = host }
+pub fn forking(take stripe: Stripe, host: Int, from: Int = 15, to: Int = 21) -> Stripe {
+  for edit dab in stripe.dabs[from..to] { dab.host = host }
   stripe
 }
 
@@ -53,6 +53,50 @@ test "a fork may run into its host, but not through it, and not into another str
   expect coat.stripes.map(stripe => stripe.fork_count()) == [0, 1]
 }
 
+// Whether the stripe may join one that runs down x = 1000. Its head and its tail have the same
+// rules, so the answer has to be the same when it's turned round.
+fn may_join(stripe: Stripe, spacing: Spacing = 200) -> Bool {
+  turned = Stripe { dabs: stripe.dabs.reversed(), seed: stripe.dabs.size - 1 - stripe.seed }
+  answers = [stripe, turned].map(proposal => {
+    var coat = coat_with(spacing: spacing)
+    expect coat.add(straight(1000, 1000, 0, 40))
+    coat.add(proposal)
+  })
+
+  expect answers[0] == answers[1]
+  answers[0]
+}
+
+test "a fork has to get to its host's middle, and may not just lean on it" {
+  expect may_join(forking(straight(180, 1400, 40, 0), 0))
+  expect not may_join(forking(straight(179, 1400, 40, 0), 0))
+}
+
+test "a fork has to name an earlier stripe, even if it touches nothing" {
+  apart = straight(2000, 1000, 0, 40)
+  expect may_join(apart)
+  expect not may_join(forking(apart, each(-1, 0, 1)))
+}
+
+test "a stripe may not run into its neighbor and then go on" {
+  var stripe = forking(straight(190, 1400, 40, 0), 0)
+  stripe.dabs.extend(forking(straight(960, 1430, -30, 30), 0, from: 0, to: 4).dabs)
+  expect not may_join(stripe)
+}
+
+test "a fork is no longer than four spacings, and leaves its stripe's start alone" {
+  stripe = straight(190, 1400, 40, 0)
+  expect may_join(forking(stripe, 0, from: 5), spacing: 180)
+  expect not may_join(forking(stripe, 0, from: 5), spacing: 179)
+  expect may_join(Stripe { ..forking(stripe, 0, from: 5), seed: 4 })
+  expect not may_join(Stripe { ..forking(stripe, 0, from: 5), seed: 5 })
+}
+
+test "a fork may not be so wide that it comes out on its host's far side" {
+  expect may_join(forking(straight(190, 1400, 40, 0, radius: 59), 0))
+  expect not may_join(forking(straight(190, 1400, 40, 0, radius: 60), 0))
+}
+
 test "not even a stripe's edge may enter a plain area" {
   var coat = coat_with(plain_areas: [Disc { center: Point { x: 1000, y: 1400 }, radius: 200 }])
   expect not coat.add(straight(1240, 1000, 0, 40))
@@ -65,6 +109,13 @@ test "a stripe may run through a seam, but not end or fork at one" {
   expect not coat.add(straight(1000, 2030, 0, 40))
   expect not coat.add(forking(straight(1000, 1320, 0, 40), 0))
   expect coat.add(straight(1000, 1320, 0, 40))
+}
+
+test "a fork that's sound in every other way may not be beside a stitch" {
+  aside = each(50, 51)
+  var coat = coat_with(stitches: [Point { x: 830, y: 1400 + aside }])
+  expect coat.add(straight(1000, 1000, 0, 40))
+  expect coat.add(forking(straight(190, 1400, 40, 0), 0)) == (aside == 51)
 }
 
 test "a stripe may not be empty, or jump over anything" {

@@ -35,6 +35,11 @@ pub fn Disc.covers(self, point: Point) -> Bool {
   distance_squared(@center, point) <= square(@radius)
 }
 
+pub fn Disc.swallows(self, other: Disc) -> Bool {
+  @radius >= other.radius
+    and distance_squared(@center, other.center) <= square(@radius - other.radius)
+}
+
 // Ink also fills the waist between one dab and the next. This much to spare makes room for it.
 pub const waist_allowance: Int = longest_step * longest_step / 2 + 1
 

@@ -2,7 +2,7 @@
 // about partners are in panels.stet.
 import ./coat { Coat }
 import ./geometry {
-  Point, Shares, along, clear_discs_share_nothing, distance_squared,
+  Point, Shares, along, clear_discs_share_nothing, distance_squared, longest_step,
   segments_meet_at_a_common_point, square,
 }
 
@@ -39,6 +39,55 @@ pub proof fn only_forks_touch(
   claim if a.ink.covers(point) and b.ink.covers(point) { a.host == earlier }
 
   clear_discs_share_nothing(a.ink, b.ink, point)
+}
+
+// Where two stripes touch, the later one is on its last stretch. That's at most four local spacings
+// long, and stops within 2 pixels of the earlier one's middle.
+pub proof fn what_touches_runs_in_and_stops(
+  coat: Coat,
+  later: Int,
+  at: Int,
+  earlier: Int,
+  other: Int,
+  point: Point,
+) {
+  require 0 <= earlier < later < coat.stripes.size
+  require 0 <= at < coat.stripes[later].dabs.size, 0 <= other < coat.stripes[earlier].dabs.size
+
+  spec dabs = coat.stripes[later].dabs
+  spec host = coat.stripes[earlier].dabs
+  spec end = if at < coat.stripes[later].seed { 0 } else { dabs.size - 1 }
+
+  require dabs[at].ink.covers(point), host[other].ink.covers(point)
+
+  claim any dab in host {
+    distance_squared(dabs[end].ink.center, dab.ink.center) <= square(20)
+  }
+
+  claim any root in 0..dabs.size {
+    dabs[root].host is none
+      and (end <= at < root or root < at <= end)
+      and max(root - end, end - root) * longest_step
+        <= 4 * coat.cloth.spacing.at(dabs[root].ink.center)
+  }
+
+  only_forks_touch(coat, later, at, earlier, other, point)
+}
+
+// Even at a fork, each dab of the earlier stripe sticks out beyond each dab of the later one.
+pub proof fn no_fork_comes_out_the_far_side(
+  coat: Coat,
+  later: Int,
+  at: Int,
+  earlier: Int,
+  other: Int,
+) {
+  require 0 <= earlier < later < coat.stripes.size
+  require 0 <= at < coat.stripes[later].dabs.size, 0 <= other < coat.stripes[earlier].dabs.size
+
+  spec a = coat.stripes[later].dabs[at].ink
+  spec b = coat.stripes[earlier].dabs[other].ink
+  claim a.radius < b.radius or distance_squared(a.center, b.center) > square(a.radius - b.radius)
 }
 
 // Go any share of the way along a step of one stripe's middle line, and any share of the way along

@@ -7,6 +7,12 @@ import ./geometry {
 // No stripe stops this close to a seam, where it would seem to arrive and find no partner.
 pub const seam_allowance = 50
 
+// A fork runs for no more than this many local spacings.
+const longest_fork = 4
+
+// It stops at least this close to the middle of one of its host's dabs.
+const fork_reach = 20
+
 pub data Dab {
   ink: Disc,
   host: Int? = none,  // At a fork, the number of the earlier stripe that this dab runs into.
@@ -43,13 +49,35 @@ pub fn Stripe.fork_count(self) -> Int {
 
 // The rules for a stripe by itself.
 pub fn Stripe.suits(self, cloth: Cloth) -> Bool {
-  @is_unbroken() and @avoids(cloth.plain_areas) and @runs_through_seams(cloth.stitches)
+  @is_unbroken()
+    and @forks_only_at_its_ends(cloth)
+    and @avoids(cloth.plain_areas)
+    and @runs_through_seams(cloth.stitches)
 }
 
 pub fn Stripe.is_unbroken(self) -> Bool {
   @seed < @dabs.size and every at in 0..@dabs.size {
     distance_squared(@step(at).from, @step(at).to) <= square(longest_step)
   }
+}
+
+// A stripe is a trunk, which has its seed, and at each end perhaps a short fork into one host.
+fn Stripe.forks_only_at_its_ends(self, cloth: Cloth) -> Bool {
+  first = @dabs.find_where(dab => dab.host is none) else return false
+  last = @dabs.find_last_where(dab => dab.host is none) else return false
+  end = @dabs.size - 1
+  first <= @seed <= last
+    and is_short_fork(first, @dabs[first].ink.center, cloth)
+    and is_short_fork(end - last, @dabs[last].ink.center, cloth)
+    and every at, dab in @dabs {
+      dab.host
+        == if at < first { @dabs[0].host } else if at > last { @dabs[end].host } else { none }
+    }
+}
+
+// `root` is where the fork leaves its trunk.
+pub fn is_short_fork(steps: Size, root: Point, cloth: Cloth) -> Bool {
+  steps * longest_step <= longest_fork * cloth.spacing.at(root)
 }
 
 fn Stripe.avoids(self, plain_areas: [Disc]) -> Bool {
@@ -67,6 +95,19 @@ fn Stripe.runs_through_seams(self, stitches: [Point]) -> Bool {
 
 pub fn is_away_from(ink: Disc, stitch: Point) -> Bool {
   distance_squared(ink.center, stitch) > square(max(ink.radius, seam_allowance))
+}
+
+// Each fork names one of the earlier stripes, and gets all the way to it.
+pub fn Stripe.reaches_its_hosts(self, earlier: [Stripe]) -> Bool {
+  @dabs[0].is_at_its_host(earlier) and @dabs[@dabs.size - 1].is_at_its_host(earlier)
+}
+
+fn Dab.is_at_its_host(self, earlier: [Stripe]) -> Bool {
+  number = @host else return true
+  0 <= number < earlier.size
+    and earlier[number].dabs.any(
+      other => distance_squared(@ink.center, other.ink.center) <= square(fork_reach)
+    )
 }
 
 // The rules between a stripe and an earlier one, which has the given number.
@@ -92,8 +133,10 @@ pub spec fn Stripe.keeps_off(self, at: Int, earlier: Stripe, number: Int) -> Boo
   every other in 0..earlier.dabs.size { @keeps_apart(at, earlier, other, number) }
 }
 
-// Middle lines never meet. Nor does ink, except where this stripe forks from the earlier one.
+// Middle lines never meet. Nor does ink, except where this stripe forks from the earlier one, and
+// there it mustn't be so wide that it comes out on the far side.
 pub fn Stripe.keeps_apart(self, at: Int, earlier: Stripe, other: Int, number: Int) -> Bool {
+  (own, theirs) = (@dabs[at].ink, earlier.dabs[other].ink)
   not @step(at).meets(earlier.step(other))
-    and (@dabs[at].host == number or are_clear(@dabs[at].ink, earlier.dabs[other].ink))
+    and (are_clear(own, theirs) or (@dabs[at].host == number and not own.swallows(theirs)))
 }

@@ -1,6 +1,7 @@
 // A crowded line may bend into its neighbor, in place of tapering away. Seen from the other
 // direction, that's one stripe forking into two.
 import ../rules/geometry { Segment }
+import ../rules/stripe { is_short_fork }
 import ../shapes/curves { heading_at, resampled }
 import ../shapes/suit
 import ../shapes/vector { Vector }
@@ -25,7 +26,8 @@ pub fn bend_into(
   spacing = guide.spacing(place)
   track = try track_along(sketch.lines[host.line], host.at, heading, spacing)
   bend = closing_in(place, heading, track)
-  fits = bend.all(point => has_room(point, host.line, spacing, sketch, guide))
+  fits = is_short_fork(bend.size, place.point(), guide.cloth)
+    and bend.all(point => has_room(point, host.line, spacing, sketch, guide))
   if fits and not touches([place] + bend, sketch.lines[host.line].points) { bend } else { none }
 }
 

@@ -114,6 +114,13 @@ test "a fork near a seam stays a fork" {
   expect has_every_proposal(doodle(edit rng, 92))
 }
 
+// In each of these a fork was wider than its host, a little way along where the host narrows.
+test "a fork is tucked into a host that narrows" {
+  seed: u32 = each(426, 4692)
+  var rng = random.new(seed)
+  expect has_every_proposal(doodle(edit rng, seed))
+}
+
 test "no part of the starter's cloth is far from a stripe" {
   coat = coat_for(samples.starter)
   guide = Guide.of(samples.starter)

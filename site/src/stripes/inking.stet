@@ -37,6 +37,12 @@ fn tucked_in(take dab: Dab, earlier: [Stripe]) -> Dab {
   distance = F64(distance_squared(beside.ink.center, dab.ink.center)).sqrt()
   dab.ink.radius =
     (F64(beside.ink.radius) + distance * 0.3 - 2.2 * tenths).to_int_clamped(0, dab.ink.radius)
+
+  // The host may be much narrower a little farther along.
+  while dab.ink.radius > 0 and host.dabs.any(other => dab.ink.swallows(other.ink)) {
+    dab.ink.radius -= 1
+  }
+
   dab
 }
 
