@@ -44,6 +44,27 @@ test "a stripe may not cross or touch another" {
   expect coat.add(straight(90, 1400, 40, 0))
 }
 
+// A hair of a stripe that goes this many steps each way, in turn.
+fn winding(legs: [(Int, Int, Int)]) -> Stripe {
+  var dabs = List<Dab>(), x = 5000, y = 4000
+  for (steps, dx, dy) in legs {
+    for _ in 0..steps {
+      (x, y) = (x + dx, y + dy)
+      dabs.push(Dab { ink: Disc { center: Point { x, y }, radius: 1 } })
+    }
+  }
+
+  Stripe { dabs, seed: 0 }
+}
+
+test "a stripe may curl round, but not cross itself, however large its loop" {
+  (lead, side) = (each(3..30), each(2, 3, 20))
+  curl: List<(Int, Int, Int)> = [(lead + side, 45, 0), (side, 0, 45), (side, -44, 0)]
+  var coat = coat_with()
+  expect not coat.add(winding(curl + [(side + 1, 0, -44)]))
+  expect coat.add(winding(curl + [(side, 0, -44)]))
+}
+
 test "a fork may run into its host, but not through it, and not into another stripe" {
   var coat = coat_with()
   expect coat.add(straight(1000, 1000, 0, 40))

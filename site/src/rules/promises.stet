@@ -110,6 +110,26 @@ pub proof fn stripes_never_cross(
   segments_meet_at_a_common_point(a, b, shares)
 }
 
+// Nor are you on two steps of the same stripe, unless one of them leads straight into the other.
+pub proof fn no_stripe_crosses_itself(
+  coat: Coat,
+  number: Int,
+  later: Int,
+  earlier: Int,
+  shares: Shares,
+) {
+  require 0 <= number < coat.stripes.size
+
+  spec stripe = coat.stripes[number]
+
+  require 0 <= earlier < later - 1, later < stripe.dabs.size - 1
+
+  claim along(stripe.step(later), shares.first, shares.whole)
+    != along(stripe.step(earlier), shares.second, shares.whole)
+
+  segments_meet_at_a_common_point(stripe.step(later), stripe.step(earlier), shares)
+}
+
 // Every stripe started farther than the local spacing from each dab of every earlier one.
 pub proof fn stripes_start_in_gaps(coat: Coat, later: Int, earlier: Int) {
   require 0 <= earlier < later < coat.stripes.size

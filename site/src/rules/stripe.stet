@@ -1,7 +1,8 @@
 // One stripe, and the rules that it has to keep with the cloth and with other stripes.
 import ./cloth { Cloth }
 import ./geometry {
-  Disc, Point, Segment, are_clear, distance_squared, longest_step, square, waist_allowance,
+  Disc, Point, Segment, are_clear, distance_squared, is_within, longest_step, square,
+  waist_allowance,
 }
 
 // No stripe stops this close to a seam, where it would seem to arrive and find no partner.
@@ -50,6 +51,7 @@ pub fn Stripe.fork_count(self) -> Int {
 // The rules for a stripe by itself.
 pub fn Stripe.suits(self, cloth: Cloth) -> Bool {
   @is_unbroken()
+    and @never_meets_itself()
     and @forks_only_at_its_ends(cloth)
     and @avoids(cloth.plain_areas)
     and @runs_through_seams(cloth.stitches)
@@ -58,6 +60,59 @@ pub fn Stripe.suits(self, cloth: Cloth) -> Bool {
 pub fn Stripe.is_unbroken(self) -> Bool {
   @seed < @dabs.size and every at in 0..@dabs.size {
     distance_squared(@step(at).from, @step(at).to) <= square(longest_step)
+  }
+}
+
+// Each step meets the next, but no other.
+fn Stripe.never_meets_itself(self) -> Bool {
+  proved require @is_unbroken()
+  claim result == every later in 2..@dabs.size - 1 {
+    every earlier in 0..later - 1 { not @step(later).meets(@step(earlier)) }
+  }
+
+  every later in 2..@dabs.size - 1 { @step_is_clear_behind(later) }
+}
+
+// From a dab that's far away it takes many steps to get back, so those needn't be looked at.
+fn Stripe.step_is_clear_behind(self, later: Int) -> Bool {
+  proved require @is_unbroken(), 0 <= later < @dabs.size
+  claim result == every earlier in 0..later - 1 { not @step(later).meets(@step(earlier)) }
+
+  step = @step(later)
+  var at = 0
+  while at < later - 1 {
+    invariant at >= 0
+    invariant every earlier in 0..min(at, later - 1) { not step.meets(@step(earlier)) }
+
+    if step.meets(@step(at)) { return false }
+    from = @dabs[at].ink.center
+    distance = max((from.x - step.from.x).abs(), (from.y - step.from.y).abs())
+    skipped = max(distance / longest_step - 3, 0)
+    prove every earlier in at + 1..min(at + 1 + skipped, later - 1) {
+      not step.meets(@step(earlier))
+    } by {
+      steps_are_short(self, at, earlier)
+      steps_are_short(self, at, earlier + 1)
+      steps_are_short(self, later, min(later + 1, @dabs.size - 1))
+    }
+
+    at += 1 + skipped
+  }
+
+  true
+}
+
+proof fn steps_are_short(stripe: Stripe, from: Int, to: Int) {
+  require stripe.is_unbroken(), 0 <= from <= to < stripe.dabs.size
+  claim is_within(
+    stripe.dabs[from].ink.center,
+    stripe.dabs[to].ink.center,
+    (to - from) * longest_step,
+  )
+
+  if from < to {
+    steps_are_short(stripe, from, to - 1)
+    prove is_within(stripe.step(to - 1).from, stripe.step(to - 1).to, longest_step)
   }
 }
 
