@@ -3,7 +3,7 @@
 import ./cloth { Cloth }
 import ./geometry { Disc, Point, Radius, distance_squared, is_within, longest_step, square }
 import ./grid { Grid }
-import ./stripe { Stripe, is_in_the_open, leaves_gap }
+import ./stripe { Dab, Stripe, is_in_the_open, leaves_gap }
 
 data Place { stripe: Int, dab: Int }
 
@@ -38,6 +38,48 @@ pub fn Coat.add(edit self, take stripe: Stripe) -> Bool {
   @index.add(stripe, @stripes.size)
   @stripes.push(stripe)
   true
+}
+
+// Adds each proposal that keeps the rules, and returns the positions of those that did. A proposal
+// names its hosts by position too, so they're renumbered, in case one before them is left out.
+pub fn Coat.fill(edit self, proposals: [Stripe]) -> List<Int> {
+  proved require @stripes.is_empty()
+  claim @cloth == old @cloth
+  claim result.size == @stripes.size
+  claim every number, position in result {
+    0 <= position < proposals.size
+      and is_made_from(@stripes[number], proposals[position], result[..number])
+  }
+
+  var kept = List<Int>()
+  for position, proposal in proposals {
+    if @add(renumbered(proposal, kept)) { kept.push(position) }
+  }
+
+  kept
+}
+
+// The stripe has the proposal's ink, and its forks run into the hosts that were meant. If a host
+// was left out, that's no longer a fork.
+pub spec fn is_made_from(stripe: Stripe, proposal: Stripe, kept: [Int]) -> Bool {
+  stripe.seed == proposal.seed
+    and stripe.dabs.size == proposal.dabs.size
+    and every at, meant in proposal.dabs {
+      stripe.dabs[at].ink == meant.ink and match stripe.dabs[at].host {
+        some(host) => 0 <= host < kept.size and meant.host == kept[host]
+        none => every position in kept { meant.host != position }
+      }
+    }
+}
+
+fn renumbered(proposal: Stripe, kept: [Int]) -> Stripe {
+  claim is_made_from(result, proposal, kept)
+
+  dabs = proposal.dabs.map(dab => {
+    if dab.host is some(position) { Dab { ..dab, host: kept.find(position) } } else { dab }
+  })
+
+  Stripe { dabs, seed: proposal.seed }
 }
 
 pub spec fn Coat.has_room_for(self, stripe: Stripe) -> Bool {

@@ -144,3 +144,14 @@ test "a stripe may not be empty, or jump over anything" {
   expect not coat.add(Stripe { dabs: [], seed: 0 })
   expect not coat.add(straight(1000, 1000, 0, longest_step + 1))
 }
+
+test "a refused stripe doesn't take later forks with it" {
+  first = straight(3000, 1000, 0, 40)
+  too_close = straight(3150, 1000, 0, 40)
+  host = straight(1000, 1000, 0, 40)
+  branch = straight(190, 1400, 40, 0)
+  orphan = straight(3960, 1400, -40, 0)
+  var coat = coat_with()
+  expect coat.fill([first, too_close, host, forking(branch, 2), forking(orphan, 1)]) == [0, 2, 3, 4]
+  expect coat.stripes == [first, host, forking(branch, 1), orphan]
+}

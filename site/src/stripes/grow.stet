@@ -11,7 +11,7 @@ pub fn coat_for(design: Design) -> Coat {
   var coat = Coat(guide.cloth)
 
   // A stripe that broke a rule would be left out, though the tests have never seen that happen.
-  for stripe in take proposals(design, guide) { _ = coat.add(stripe) }
+  _ = coat.fill(proposals(design, guide))
   coat
 }
 

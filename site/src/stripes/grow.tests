@@ -107,6 +107,18 @@ test "the coat accepts every stripe that's proposed for any design at all" (desi
   expect has_every_proposal(design)
 }
 
+pub const sample_designs = [
+  samples.starter,
+  samples.plains,
+  samples.grevys,
+  samples.quagga,
+  samples.whorl,
+]
+
+test "the coat accepts every stripe of the designs that come with the page" {
+  expect has_every_proposal(sample_designs[each(0..sample_designs.size)])
+}
+
 // This one once had a fine fork that was pulled back from a seam, and left touching its host.
 test "a fork near a seam stays a fork" {
   var rng = random.new(8)
