@@ -125,7 +125,7 @@ pub proof fn clear_discs_share_nothing(a: Disc, b: Disc, point: Point) {
   }
 }
 
-proof fn triangle_inequality(ax: Int, ay: Int, a: Int, bx: Int, by: Int, b: Int) {
+pub proof fn triangle_inequality(ax: Int, ay: Int, a: Int, bx: Int, by: Int, b: Int) {
   require a >= 0, ax * ax + ay * ay <= a * a
   require b >= 0, bx * bx + by * by <= b * b
   claim (ax + bx) * (ax + bx) + (ay + by) * (ay + by) <= (a + b) * (a + b)

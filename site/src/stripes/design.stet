@@ -1,5 +1,7 @@
 // What the keeper draws and chooses. It's all that is saved, since the stripes follow from it.
 import json { Json }
+import ../rules/geometry { Point }
+import ../rules/strokes { is_brushed }
 import ../shapes/curves { distance_to_line }
 import ../shapes/vector { Vector, xy }
 
@@ -25,6 +27,11 @@ pub Mark is Json
 
 pub fn Mark.line(self) -> List<Vector> { @spots.map(spot => xy(F64(spot.x), F64(spot.y))) }
 
+// The same line, in the rules' tenths of a pixel.
+pub fn Mark.points(self) -> List<Point> {
+  @spots.map(spot => Point { x: spot.x * 10, y: spot.y * 10 })
+}
+
 // How far the mark extends to each side of its line. A direction has no width of its own.
 pub fn Mark.reach(self) -> F64 {
   if @brush == :direction { 12.0 } else { F64(@radius) }
@@ -45,6 +52,14 @@ pub Design is Json
 
 pub fn Design.marks_of(self, brush: Brush) -> List<Mark> {
   @marks.filter(mark => mark.brush == brush)
+}
+
+// Whether the plain brush has been over this point, whatever else has been since.
+pub spec fn Design.is_plain_at(self, point: Point) -> Bool {
+  any mark in @marks {
+    line = mark.spots.map(spot => Point { x: spot.x * 10, y: spot.y * 10 })
+    mark.brush == :plain and is_brushed(point, line, mark.radius * 10)
+  }
 }
 
 pub fn Design.is_blank(self) -> Bool { not @marks.any(mark => mark.brush == :direction) }

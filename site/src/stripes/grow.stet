@@ -1,5 +1,7 @@
 // From a design to its coat of stripes.
 import ../rules/coat { Coat }
+import ../rules/geometry { Point }
+import ../rules/promises { plain_areas_stay_plain }
 import ../rules/stripe { Stripe }
 import ./design { Design }
 import ./guide { Guide }
@@ -7,11 +9,26 @@ import ./inking
 import ./tracer
 
 pub fn coat_for(design: Design) -> Coat {
+  // No dab of ink is anywhere that the keeper has brushed plain.
+  claim every point: Point {
+    if design.is_plain_at(point) {
+      every stripe in result.stripes { not stripe.covers(point) }
+    }
+  }
+
   guide = Guide.of(design)
   var coat = Coat(guide.cloth)
 
   // A stripe that broke a rule would be left out, though the tests have never seen that happen.
   _ = coat.fill(proposals(design, guide))
+  prove every point: Point {
+    if design.is_plain_at(point) {
+      every stripe in coat.stripes { not stripe.covers(point) }
+    }
+  } by {
+    plain_areas_stay_plain(coat, point)
+  }
+
   coat
 }
 

@@ -1,7 +1,8 @@
 // A design, worked out into what the tracer needs to know at each place on the cloth.
 import ../rules/cloth { Cloth, SpacingMap, broadest_spacing, finest_spacing }
-import ../rules/geometry { Disc }
-import ../shapes/curves { distance_to_line, is_inside, resampled }
+import ../rules/geometry { Disc, Point }
+import ../rules/strokes { discs_along }
+import ../shapes/curves { distance_to_line, is_inside }
 import ../shapes/suit
 import ../shapes/vector { Vector, ramp, tenths }
 import ./design { Design, Mark, Style }
@@ -32,7 +33,7 @@ pub fn Guide.of(design: Design) -> Guide {
   plain_marks = design.marks_of(:plain)
   cloth = Cloth {
     spacing: spacing_of(design),
-    plain_areas: plain_marks.flat_map(discs_covering),
+    plain_areas: plain_areas_of(design),
     stitches: suit.stitches,
   }
 
@@ -71,18 +72,17 @@ fn spacing_of(design: Design) -> SpacingMap {
   })
 }
 
-// There's a disc on every corner of the mark. They're a pixel wider than it is, which fills the
-// notches between them.
-fn discs_covering(mark: Mark) -> List<Disc> {
-  line = mark.line()
-  var centers = List<Vector>()
-  for at, corner in line {
-    _ = centers.pop()  // The next stretch begins where the last one ended.
-    centers.extend(resampled([line[max(at - 1, 0)], corner], 8.0))
+fn plain_areas_of(design: Design) -> List<Disc> {
+  claim every point: Point {
+    if design.is_plain_at(point) {
+      any disc in result { disc.covers(point) }
+    }
   }
 
-  centers.map(center => Disc { center: center.point(), radius: (mark.radius + 1) * 10 })
+  design.marks_of(:plain).flat_map(discs_covering)
 }
+
+fn discs_covering(mark: Mark) -> List<Disc> { discs_along(mark.points(), mark.radius * 10) }
 
 fn room_around(plain_marks: [Mark]) -> Field {
   var room = Field.filled(plenty_of_room)

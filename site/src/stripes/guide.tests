@@ -1,4 +1,5 @@
 import ../rules/coat { Coat, straight }
+import ../shapes/curves { resampled }
 import ../shapes/vector { xy }
 import ./design { mark }
 
