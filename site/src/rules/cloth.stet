@@ -5,8 +5,8 @@ import ./geometry { Disc, Point, cloth_height, cloth_width }
 // The distance that's wanted from the middle of one stripe to the middle of the next.
 pub type Spacing = Int where finest_spacing <= it <= broadest_spacing
 
-pub const finest_spacing = 100
-pub const broadest_spacing = 900
+const finest_spacing = 100
+const broadest_spacing = 900
 
 const patch_size = 100
 const columns = cloth_width / patch_size + 1

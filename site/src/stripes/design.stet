@@ -62,7 +62,8 @@ pub spec fn Design.is_plain_at(self, point: Point) -> Bool {
   }
 }
 
-pub fn Design.is_blank(self) -> Bool { not @marks.any(mark => mark.brush == :direction) }
+pub fn Design.has_used(self, brush: Brush) -> Bool { @marks.any(mark => mark.brush == brush) }
+pub fn Design.is_blank(self) -> Bool { not @has_used(:direction) }
 
 // The position of the mark that shows at this place. Directions are drawn over the rest.
 pub fn Design.mark_at(self, place: Vector) -> Int? {

@@ -3,6 +3,7 @@ import ../rules/coat { Coat }
 import ../rules/geometry { Point }
 import ../rules/promises { plain_areas_stay_plain }
 import ../rules/stripe { Stripe }
+import ../shapes/suit
 import ./design { Design }
 import ./guide { Guide }
 import ./inking
@@ -14,6 +15,20 @@ pub fn coat_for(design: Design) -> Coat {
     if design.is_plain_at(point) {
       every stripe in result.stripes { not stripe.covers(point) }
     }
+  }
+
+  // The rules about seams are kept at every stitch of every seam.
+  claim every seam in suit.seams {
+    every stitch in seam.stitches { result.cloth.stitches.has(stitch) }
+  }
+
+  // The spacing is the one that was chosen. Only the fine brush can take it lower, to 58%, and only
+  // the broad one higher, to 160%. These are hundredths of a pixel, and it's rounded to a tenth.
+  spec lowest = if design.marks.any(mark => mark.brush == :fine) { 58 } else { 100 }
+  spec highest = if design.marks.any(mark => mark.brush == :broad) { 160 } else { 100 }
+  claim every point: Point {
+    chosen = design.style.spacing
+    chosen * lowest - 5 <= result.cloth.spacing.at(point) * 10 <= chosen * highest + 5
   }
 
   guide = Guide.of(design)

@@ -198,6 +198,32 @@ test "what's drawn keeps the rules" (seed: u32) {
   }
 }
 
+// The spacing that the keeper asked for, in pixels. It's none where a mark is fading out. The
+// spacing is kept for small squares, so that has 15 pixels to spare on each side.
+fn asked_for(design: Design, place: Vector) -> F64? {
+  chosen = F64(design.style.spacing)
+  for painted in reverse design.marks {
+    distance = distance_to_line(place, painted.line())
+    if painted.brush is :direction | :plain or distance > F64(painted.radius) + 70.0 { continue }
+    if distance > F64(painted.radius) * 0.8 - 15.0 { return none }
+    return chosen * if painted.brush == :broad { 1.6 } else { 0.58 }
+  }
+
+  chosen
+}
+
+test "a coat's spacing is what was last painted there, or else the style's" (seed: u32) {
+  set_time_limit(120s)
+  var rng = random.new(seed)
+  design = doodle(edit rng, seed)
+  coat = coat_for(design)
+  for _ in 0..1000 {
+    place = xy(rng.float() * 1000.0, rng.float() * 800.0)
+    wanted = asked_for(design, place) else continue
+    expect (F64(coat.cloth.spacing.at(place.point())) / 10.0).is_near(wanted, 0.05)
+  }
+}
+
 fn crosses_itself(stripe: Stripe) -> Bool {
   any later in 2..stripe.dabs.size - 1 {
     any earlier in 0..later - 1 { stripe.step(later).meets(stripe.step(earlier)) }

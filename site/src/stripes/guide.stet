@@ -1,16 +1,16 @@
 // A design, worked out into what the tracer needs to know at each place on the cloth.
-import ../rules/cloth { Cloth, SpacingMap, broadest_spacing, finest_spacing }
+import ../rules/cloth { Cloth, Spacing, SpacingMap }
 import ../rules/geometry { Disc, Point }
 import ../rules/strokes { discs_along }
 import ../shapes/curves { distance_to_line, is_inside }
 import ../shapes/suit
 import ../shapes/vector { Vector, ramp, tenths }
-import ./design { Design, Mark, Style }
+import ./design { Brush, Design, Mark, Style }
 import ./field { Field, corners, mix }
 import ./flow { Flow }
 
-const broad_scale = 1.6
-const fine_scale = 0.58
+const broad_percent = 160
+const fine_percent = 58
 
 // No stripe is wide enough to notice a plain area that's farther off than this.
 const plenty_of_room = 60.0
@@ -53,8 +53,8 @@ fn spacing_of(design: Design) -> SpacingMap {
   var scales = Field.filled(1.0)
   for mark in design.marks {
     scale = match mark.brush {
-      :broad => broad_scale
-      :fine => fine_scale
+      :broad => F64(broad_percent) / 100.0
+      :fine => F64(fine_percent) / 100.0
       :direction | :plain => continue
     }
 
@@ -67,9 +67,17 @@ fn spacing_of(design: Design) -> SpacingMap {
   }
 
   base = F64(design.style.spacing) * tenths
+  finest = spacing_with(design, :fine, fine_percent)
+  broadest = spacing_with(design, :broad, broad_percent)
   SpacingMap.of(point => {
-    (base * scales.at(Vector.of(point))).round().to_int_clamped(finest_spacing, broadest_spacing)
+    (base * scales.at(Vector.of(point))).round().to_int_clamped(finest, broadest)
   })
+}
+
+// As far as this brush can have taken the spacing, which is nowhere if it hasn't been used.
+fn spacing_with(design: Design, brush: Brush, percent: Int) -> Spacing {
+  scale = if design.has_used(brush) { percent } else { 100 }
+  (design.style.spacing * scale + 5) / 10
 }
 
 fn plain_areas_of(design: Design) -> List<Disc> {
