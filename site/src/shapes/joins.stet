@@ -19,13 +19,85 @@ pub data Join { stripe: Int, run: Run, place: Vector }
 
 fn Run.has(self, at: Int) -> Bool { @first <= at <= @last }
 
-pub fn joins_along(stitches: [Point], coat: Coat) -> List<Join> {
-  // However thin a stripe is, each place where its middle crosses is in exactly one of its joins.
-  claim every number in 0..coat.stripes.size {
+// Whether the stripe's middle crosses this span of the seam, or it's drawn on the span's first
+// stitch.
+spec fn meets_seam(stripe: Stripe, stitches: [Point], at: Int) -> Bool {
+  opaque
+
+  0 <= at < stitches.size
+    and (stripe.crosses(span_of(stitches, at)) or is_drawn_on(stripe, stitches[at]))
+}
+
+spec fn is_drawn_on(stripe: Stripe, stitch: Point) -> Bool {
+  is_inside(Vector.of(stitch), band_around(stripe.dabs))
+}
+
+// The stripe meets the seam at both ends of the run, and in between is always back within four
+// stitches.
+spec fn is_visit(run: Run, stripe: Stripe, stitches: [Point]) -> Bool {
+  run.first <= run.last
+    and meets_seam(stripe, stitches, run.first)
+    and meets_seam(stripe, stitches, run.last)
+    and every at in run.first..run.last { not stays_away(stripe, stitches, at + 1, at + 4) }
+}
+
+// It hasn't only just left the seam before the run, and doesn't come straight back after it.
+spec fn is_whole(run: Run, stripe: Stripe, stitches: [Point]) -> Bool {
+  stays_away(stripe, stitches, run.first - 4, run.first - 1)
+    and stays_away(stripe, stitches, run.last + 1, run.last + 4)
+}
+
+spec fn stays_away(stripe: Stripe, stitches: [Point], first: Int, last: Int) -> Bool {
+  every at in first..=last { not meets_seam(stripe, stitches, at) }
+}
+
+// The place is a stitch of the run that the stripe is drawn on, or else where its middle crosses.
+spec fn is_tied_on(place: Vector, run: Run, stripe: Stripe, stitches: [Point]) -> Bool {
+  opaque
+
+  any at in 0..stitches.size {
+    span = span_of(stitches, at)
+    is_inked = is_drawn_on(stripe, stitches[at]) and identical(place, Vector.of(stitches[at]))
+    is_crossed = any step in 0..stripe.dabs.size {
+      stripe.step_crosses(step, span) and identical(place, meeting_place(span, stripe.step(step)))
+    }
+
+    run.has(at) and (is_inked or is_crossed)
+  }
+}
+
+spec fn Join.is_true_of(self, stripe: Stripe, stitches: [Point]) -> Bool {
+  opaque
+
+  is_visit(@run, stripe, stitches)
+    and is_whole(@run, stripe, stitches)
+    and is_tied_on(@place, @run, stripe, stitches)
+}
+
+// There's one join for each time that a stripe meets the seam, and no others.
+pub spec fn are_the_joins(joins: [Join], stitches: [Point], coat: Coat) -> Bool {
+  opaque
+
+  none_is_extra = every join in joins {
+    0 <= join.stripe < coat.stripes.size and join.is_true_of(coat.stripes[join.stripe], stitches)
+  }
+
+  none_is_missing = every number in 0..coat.stripes.size {
     every at in 0..stitches.size {
-      if coat.stripes[number].crosses(span_of(stitches, at)) { count_at(result, number, at) == 1 }
+      if coat.stripes[number].crosses(span_of(stitches, at)) { count_at(joins, number, at) == 1 }
     }
   }
+
+  none_is_repeated = every number: Int, at: Int { count_at(joins, number, at) <= 1 }
+  none_is_extra and none_is_missing and none_is_repeated
+}
+
+spec fn count_at(joins: [Join], number: Int, at: Int) -> Int {
+  joins.count(join => join.stripe == number and join.run.has(at))
+}
+
+pub fn joins_along(stitches: [Point], coat: Coat) -> List<Join> {
+  claim are_the_joins(result, stitches, coat)
 
   near = stripes_near(stitches, coat)
   var joins = List<Join>()
@@ -38,18 +110,23 @@ pub fn joins_along(stitches: [Point], coat: Coat) -> List<Join> {
       }
     }
 
+    invariant every other: Int, at: Int {
+      count_at(joins, other, at) <= if near[..done].has(other) { 1 } else { 0 }
+    }
+
+    invariant every join in joins {
+      near.has(join.stripe) and join.is_true_of(coat.stripes[join.stripe], stitches)
+    }
+
     joins.extend(joins_of(coat.stripes[number], number, stitches))
   }
 
   joins
 }
 
-spec fn count_at(joins: [Join], number: Int, at: Int) -> Int {
-  joins.count(join => join.stripe == number and join.run.has(at))
-}
-
 fn joins_of(stripe: Stripe, number: Int, stitches: [Point]) -> List<Join> {
-  claim every join in result { join.stripe == number }
+  claim every join in result { join.stripe == number and join.is_true_of(stripe, stitches) }
+  claim every at: Int { count_at(result, number, at) <= 1 }
   claim every at in 0..stitches.size {
     if stripe.crosses(span_of(stitches, at)) { count_at(result, number, at) == 1 }
   }
@@ -60,22 +137,37 @@ fn joins_of(stripe: Stripe, number: Int, stitches: [Point]) -> List<Join> {
 }
 
 fn runs_under(stripe: Stripe, band: [Vector], stitches: [Point]) -> List<Run> {
+  proved require identical(band, band_around(stripe.dabs)[..])
+  claim every run in result {
+    is_visit(run, stripe, stitches) and is_whole(run, stripe, stitches)
+  }
+
+  claim every at: Int { result.count(run => run.has(at)) <= 1 }
   claim every at in 0..stitches.size {
-    if stripe.crosses(span_of(stitches, at)) { result.count(run => run.has(at)) == 1 }
+    if meets_seam(stripe, stitches, at) { result.count(run => run.has(at)) == 1 }
   }
 
   var runs = List<Run>()
   for at, stitch in stitches {
     invariant every run in runs { run.first <= run.last < at }
+    invariant every run in runs { is_visit(run, stripe, stitches) }
+    invariant every run in runs {
+      stays_away(stripe, stitches, run.first - 4, run.first - 1)
+        and stays_away(stripe, stitches, run.last + 1, min(run.last + 4, at - 1))
+    }
+
+    invariant stays_away(stripe, stitches, (runs.last()?.last else -1) + 1, at - 1)
+    invariant every span: Int { runs.count(run => run.has(span)) <= 1 }
     invariant every earlier in 0..at {
-      if stripe.crosses(span_of(stitches, earlier)) { runs.count(run => run.has(earlier)) == 1 }
+      if meets_seam(stripe, stitches, earlier) { runs.count(run => run.has(earlier)) == 1 }
     }
 
     invariant every later in 0..runs.size {
-      every earlier in 0..later { runs[earlier].last < runs[later].first }
+      every earlier in 0..later { runs[earlier].last + 4 < runs[later].first }
     }
 
     is_on_seam = stripe.crosses(span_of(stitches, at)) or is_inside(Vector.of(stitch), band)
+    prove is_on_seam == meets_seam(stripe, stitches, at)
     if not is_on_seam { continue }
     if runs.last() is some(run) and at - run.last <= most_skipped + 1 {
       runs[runs.size - 1].last = at
@@ -90,6 +182,9 @@ fn runs_under(stripe: Stripe, band: [Vector], stitches: [Point]) -> List<Run> {
 // That's the middle one of the stitches under the stripe, if it's a pixel or more inside the ink.
 // Otherwise it's where the stripe's middle crosses, if it does.
 fn place_to_tie(run: Run, stripe: Stripe, band: [Vector], stitches: [Point]) -> Vector {
+  proved require identical(band, band_around(stripe.dabs)[..])
+  claim is_tied_on(result, run, stripe, stitches)
+
   inked = stitches[run.first..=run.last].map(Vector.of).filter(stitch => is_inside(stitch, band))
   middle = inked.get((inked.size - 1) / 2)
   if middle is some(stitch) and distance_to_line(stitch, band) >= 1.0 { return stitch }
