@@ -1,8 +1,8 @@
 // Cutting a coat into panels, and matching the stripes across the seams between them.
 import ./coat { Coat }
 import ./geometry {
-  Point, Segment, Shares, along, segments_meet_at_a_common_point, clear_discs_share_nothing,
-  cloth_height, cloth_width, is_within, longest_step, span_of,
+  Across, Down, Point, Segment, Shares, along, segments_meet_at_a_common_point,
+  clear_discs_share_nothing, cloth_height, cloth_width, is_within, longest_step, span_of,
 }
 import ./promises { stripes_never_cross }
 import ./stripe { Stripe, is_away_from }
@@ -10,31 +10,34 @@ import ./stripe { Stripe, is_away_from }
 // A piece of the suit. Its edge has all the stitches of the seams that it's sewn along.
 pub data Panel { edge: List<Point> }
 
-data Box { left: Int = cloth_width, right: Int = 0, top: Int = cloth_height, bottom: Int = 0 }
+pub fn Panel.has_all(self, stitches: [Point]) -> Bool { stitches.all(stitch => @edge.has(stitch)) }
 
-fn Box.has(self, point: Point, margin: Int = 0) -> Bool {
+data Box {
+  left: Across = cloth_width,
+  right: Across = 0,
+  top: Down = cloth_height,
+  bottom: Down = 0,
+}
+
+fn Box.has(self, point: Point, margin: Size = 0) -> Bool {
   @left - margin <= point.x <= @right + margin and @top - margin <= point.y <= @bottom + margin
 }
 
-fn Box.is_reached_by(self, stripe: Stripe) -> Bool {
+// The ink between two dabs can cut across a corner of the box, when neither of them reaches it.
+fn Box.is_within_a_step_of(self, stripe: Stripe) -> Bool {
   claim every point: Point {
     if @has(point) and stripe.covers(point) { result }
+  }
+
+  claim every span: Segment {
+    if stripe.is_unbroken() and @has(span.from) and @has(span.to) and stripe.crosses(span) {
+      result
+    }
   }
 
   prove every dab in stripe.dabs {
     every point: Point {
       if dab.ink.covers(point) { is_within(dab.ink.center, point, dab.ink.radius) }
-    }
-  }
-
-  stripe.dabs.any(dab => @has(dab.ink.center, margin: dab.ink.radius))
-}
-
-// The ink between two dabs can cut across a corner of the box, when neither of them reaches it.
-fn Box.is_within_a_step_of(self, stripe: Stripe) -> Bool {
-  claim every span: Segment {
-    if stripe.is_unbroken() and @has(span.from) and @has(span.to) and stripe.crosses(span) {
-      result
     }
   }
 
@@ -49,6 +52,10 @@ fn Box.is_within_a_step_of(self, stripe: Stripe) -> Bool {
 
 fn Box.around(points: [Point]) -> Box {
   claim every point in points { result.has(point) }
+  claim result.left == cloth_width or any point in points { point.x == result.left }
+  claim result.right == 0 or any point in points { point.x == result.right }
+  claim result.top == cloth_height or any point in points { point.y == result.top }
+  claim result.bottom == 0 or any point in points { point.y == result.bottom }
 
   var box = Box {}
   for point in points {
@@ -76,6 +83,16 @@ pub fn stripes_near(line: [Point], coat: Coat) -> List<Int> {
     }
   }
 
+  claim every number in 0..coat.stripes.size {
+    every point in line {
+      if coat.stripes[number].covers(point) { result.has(number) }
+    }
+  }
+
+  claim every number in 0..coat.stripes.size {
+    result.has(number) == Box.around(line).is_within_a_step_of(coat.stripes[number])
+  }
+
   box = Box.around(line)
   var near = List<Int>()
   for number, stripe in coat.stripes {
@@ -85,7 +102,7 @@ pub fn stripes_near(line: [Point], coat: Coat) -> List<Int> {
   near
 }
 
-fn Panel.is_crossed_by(self, stripe: Stripe) -> Bool {
+spec fn Panel.is_crossed_by(self, stripe: Stripe) -> Bool {
   any at in 0..@edge.size { stripe.crosses(span_of(@edge, at)) }
 }
 
@@ -102,15 +119,14 @@ pub fn Panel.stripes_of(self, coat: Coat) -> List<Int> {
     if @is_crossed_by(coat.stripes[number]) { result.has(number) }
   }
 
-  box = Box.around(@edge)
-  var printed = List<Int>()
-  for number, stripe in coat.stripes {
-    if box.is_reached_by(stripe) or (box.is_within_a_step_of(stripe) and @is_crossed_by(stripe)) {
-      printed.push(number)
-    }
-  }
+  stripes_near(@edge, coat)
+}
 
-  printed
+// A stripe that's near a seam is near any edge that has all of the seam's stitches.
+pub proof fn near_a_seam_is_near_its_panel(coat: Coat, panel: Panel, stitches: [Point]) {
+  claim if panel.has_all(stitches) {
+    every number in stripes_near(stitches, coat) { panel.stripes_of(coat).has(number) }
+  }
 }
 
 // Take any stitch that joins two panels, and any stripe that reaches it. Then among the stripes on

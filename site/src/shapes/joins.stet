@@ -98,6 +98,7 @@ spec fn count_at(joins: [Join], number: Int, at: Int) -> Int {
 
 pub fn joins_along(stitches: [Point], coat: Coat) -> List<Join> {
   claim are_the_joins(result, stitches, coat)
+  claim every join in result { stripes_near(stitches, coat).has(join.stripe) }
 
   near = stripes_near(stitches, coat)
   var joins = List<Join>()

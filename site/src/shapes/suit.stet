@@ -55,9 +55,16 @@ pub fn Part.edge(self) -> List<Vector> {
   }
 }
 
-pub fn Part.panel(self) -> Panel { Panel { edge: @edge().map(corner => corner.point()) } }
+const all_panels: List<Panel> =
+  Part.all.map(part => Panel { edge: part.edge().map(corner => corner.point()) })
+
+pub fn Part.panel(self) -> read Panel { all_panels[Int(self)] }
 
 pub data Seam { parts: (Part, Part), stitches: List<Point> }
+
+pub fn Seam.is_on_both_panels(self) -> Bool {
+  @parts.0.panel().has_all(@stitches) and @parts.1.panel().has_all(@stitches)
+}
 
 fn seam(first: Part, second: Part, cut: [Vector]) -> Seam {
   on_the_suit = cut.filter(stitch => is_inside(stitch, outline))
@@ -73,6 +80,12 @@ pub const seams: List<Seam> = [
 ]
 
 pub const stitches: List<Point> = seams.flat_map(seam => seam.stitches)
+
+// The prover can't trace the curves, so the build works this out for it.
+const are_all_on_both_panels: Bool = seams.all(seam => seam.is_on_both_panels())
+
+// What's claimed of partners depends on this.
+pub proof fn both_panels_have_each_stitch() { claim are_all_on_both_panels }
 
 pub fn distance_to_seam(place: Vector) -> F64 {
   point = place.point()

@@ -4,7 +4,6 @@ import ./vector { xy }
 // The whole line that each of the seams is cut along, even where it's past the outline.
 pub const cutting_lines = [collar, saddle, chest, girth, haunch]
 
-// The proof that a stripe has one partner takes this for granted.
 test "both panels of a seam have all its stitches" {
   for seam in seams {
     expect seam.stitches.size > 50
