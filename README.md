@@ -17,7 +17,7 @@ It's written in Stet, whose pages are experimental. It has only been tried in Ch
 
 ## The rules
 
-- **Black stripes never cross one another.** They touch only at a fork, where one runs into its neighbor and stops short of that one's middle.
+- **Black stripes never cross one another.** Nor does one cross itself. They touch only at a fork, where one runs into its neighbor, for at most four spacings, and stops short of that one's middle.
 - **They never enter an area marked plain,** whatever is painted over it later.
 - **A new stripe starts only where the gap exceeds the local spacing.** Both are measured from the middles of stripes. A switch on the page shows each start, with a ring of that size.
 - **Every stripe that reaches a seam has exactly one partner on the other side.** No stripe ends or forks at a seam. The seams are the five between the pieces. The suit's far side is the mirror image of the near one, so along the outline a stripe meets its own reflection.
@@ -25,24 +25,38 @@ It's written in Stet, whose pages are experimental. It has only been tried in Ch
 
 ## What's proved
 
-A stripe is a row of round dabs of ink. The tracer proposes stripes, and **each is checked against the rules every time a coat is traced,** by `Coat.add`. One that broke a rule would be left out. That check is proved to accept exactly the stripes that keep the rules, and it's the only way into a coat. So for every coat, it's proved that:
+A stripe is a row of round dabs of ink. The tracer proposes stripes, and **each is checked against the rules every time a coat is traced,** by `Coat.add`. One that breaks a rule is left out, and the page doesn't mention it. That check is proved to accept exactly the stripes that keep the rules, and it's the only way into a coat. So for every coat, it's proved that:
 
-- The middle lines of two stripes have no point in common, even at a fork. Their dabs share a point only where the later one is marked as forking from the earlier.
+- The middle lines of two stripes have no point in common, even at a fork, and a stripe's middle line never crosses itself.
+- Two stripes' dabs share a point only in a fork at one end of the later stripe. That's at most four local spacings long, and stops within 2 pixels of the earlier one's middle. None of its dabs covers the whole of one of its host's.
 - No dab covers any point of the discs that make up the plain areas. Ink that's blended between two neighboring dabs is clear of any disc that they're both clear of.
 - Each stripe started farther than the local spacing from every dab of every earlier stripe.
 - If one of a stripe's dabs covers a stitch of a seam, then each piece that has that stitch is printed with exactly one stripe whose dabs cover it.
 - However thin a stripe is, wherever its middle goes over a piece's edge, the piece is printed with it, and with no other stripe whose middle is there. A stretch of stripe that has no width at all doesn't count.
 - No stripe ends or forks within 5 pixels of a stitch, and no end or fork covers one.
+
+For the coat of any design, which `coat_for` makes:
+
+- No dab covers any point that the plain brush has been over.
+- The rules about stitches hold at every stitch of every seam, including the one at the outline. Both pieces of a seam have all its stitches, which the build works out for the prover.
+- The local spacing is the one that you chose. It can be less only if there's a fine mark, down to 58%, and more only if there's a broad one, up to 160%. The code clamps it to that range.
+- If a stripe is left out, each later fork still runs into the host that was meant. A fork into the missing stripe becomes an ordinary end.
+
+For the Seams step, which `Layout.of` makes:
+
 - Each place where a stripe's middle crosses a seam belongs to exactly one of that stripe's pairs, as long as it has any width there.
+- There are no extra pairs. Each is one whole visit of its stripe to the seam, by the rule of four stitches, and none is counted twice.
+- A thread is tied at a stitch that its stripe is drawn on, or where its middle crosses, and that stripe is printed once on each of the two pieces.
 
 It's also proved that a design is welcomed into the herd just when it isn't blank and no zebra wears it already, and that the other zebras are left as they were. The proofs say nothing of a call that panics.
 
 ## What's only tested
 
 - That the tracer follows your lines, fills the cloth, forks and tapers, and that none of its stripes is refused. That's tried on generated doodles.
-- Turning your marks into the plain discs and the local spacing, that both pieces of each seam have all its stitches, and that a seam is followed right up to the outline. What's proved about stitches leaves out the last one, at the outline.
+- Just where a broad or fine mark changes the spacing, and that a seam's stitches go right up to the outline.
 - That the shapes that are drawn keep the rules as the dabs do.
-- The rest of the threads: that a stripe's edge makes a pair too and is printed on both pieces, which crossings share a pair, and that each thread is tied on its own stripe on both pieces, and never on bare cloth. That's compared with the drawn shapes, for bold and thin doodles and for single stripes of any width and angle.
+- Working out whether a stripe is drawn on a stitch, and where two lines cross. The claims about threads share those helpers with the code.
+- That no pair is missed where only a stripe's edge lies on a seam. The threads are compared with the drawn shapes, for bold and thin doodles and for single stripes of any width and angle.
 - How alike two coats are, the trot, saving, Undo and the rest of the page. The page tests read stripes back from the canvases.
 
 The rules are about the flat cloth. A trotting animal's stripes are drawn with half the detail and bend with its body, and nothing checks the rules there.
