@@ -52,7 +52,8 @@ It's also proved that a design is welcomed into the herd just when it isn't blan
 
 ## What's only tested
 
-- That the tracer follows your lines, fills the cloth, forks and tapers, and that none of its stripes is refused. That's tried on generated doodles.
+- That the tracer follows your lines, forks and tapers, and that none of its stripes is refused. That's tried on generated doodles. A dense scribble can, rarely, have one refused.
+- That it fills the cloth, since a bare suit would keep every proved rule. On doodles and circles, no place that's tried is over one and a half spacings from a stripe, except within a spacing of a plain mark or 7 pixels of a seam.
 - Just where a broad or fine mark changes the spacing, and that a seam's stitches go right up to the outline.
 - That the shapes that are drawn keep the rules as the dabs do.
 - Working out whether a stripe is drawn on a stitch, and where two lines cross. The claims about threads share those helpers with the code.

@@ -1,6 +1,7 @@
 import random
 import ../shapes/bands { band_around }
 import ../shapes/curves { distance_to_line, is_inside }
+import ../shapes/suit
 import ../shapes/vector { Vector, xy }
 import ./design { Brush, Mark, Spot, Style, mark }
 import ./guide { depth_at }
@@ -144,6 +145,43 @@ test "no part of the starter's cloth is far from a stripe" {
       expect lines.any(line => distance_to_line(place, line) < guide.spacing(place) * 1.2)
     }
   }
+}
+
+// The places that are over one and a half spacings from any stripe. A stripe has to stop short of a
+// plain mark, and is given up if it would end along a seam, so this doesn't look right beside
+// those.
+fn holes_in(design: Design) -> List<Vector> {
+  coat = coat_for(design)
+  middles = coat.stripes.flat_map(stripe => stripe.dabs.map(dab => Vector.of(dab.ink.center)))
+  plain_marks = design.marks_of(:plain)
+  List.filled_by(50 * 40, at => xy(F64(at % 50 * 20), F64(at / 50 * 20))).filter(place => {
+    spacing = F64(coat.cloth.spacing.at(place.point())) / 10.0
+    depth_at(place) > 1.0
+      and middles.all(middle => middle.distance_to(place) > spacing * 1.5)
+      and suit.distance_to_seam(place) > 7.0
+      and plain_marks.all(plain => distance_to_line(place, plain.line()) > plain.reach() + spacing)
+  })
+}
+
+test "a doodle's stripes leave no holes" (seed: u32) {
+  set_time_limit(120s)
+  var rng = random.new(seed)
+  expect holes_in(doodle(edit rng, seed)) == []
+}
+
+// Rings that closed on themselves used to be given up.
+test "a circle is filled with rings" {
+  set_time_limit(120s)
+  center = xy(each(300.0, 530.0, 640.0), 340.0)
+  spots =
+    List.filled_by(37, at => Spot.near(center + Vector.at_angle(F64(at * 10).to_radians()) * 70.0))
+  style = Style { spacing: each(18, 24, 30, 48), waviness: 0 }
+  expect holes_in(Design { marks: [Mark { brush: :direction, radius: 30, spots }], style }) == []
+}
+
+test "the eye of a doodled whorl isn't left bare" {
+  var rng = random.new(4506)
+  expect holes_in(doodle(edit rng, 4506)) == []
 }
 
 fn fork_count(forking: design.Percent) -> Int {

@@ -75,7 +75,8 @@ fn is_open(sketch: Sketch, guide: Guide, seed: Vector) -> Bool {
 // It's none if the line would only be a speck.
 fn line_from(sketch: Sketch, guide: Guide, seed: Vector) -> Line? {
   heading = guide.flow.heading(seed)
-  forward = try kept_off_seams(grow(sketch, guide, seed, heading, []))
+  first_arm = left_open(grow(sketch, guide, seed, heading, []), seed - heading * step, guide)
+  forward = try kept_off_seams(first_arm)
   backward = try kept_off_seams(grow(sketch, guide, seed, heading * -1.0, forward.points))
   points = backward.points.reversed() + [seed] + forward.points
   if F64(points.size) * step < guide.spacing(seed) * 1.3 { return none }
@@ -142,6 +143,18 @@ fn bends_into_itself(bend: [Vector], arm: [Vector], other_arm: [Vector], limit: 
   any at in 0..bend.size {
     comes_round_to_itself(bend[at], arm + bend[..at], other_arm, limit)
   }
+}
+
+// An arm that has gone right round a ring is pulled back, until the other has room for a first
+// step. Otherwise the whole ring would be given up, and leave a hole.
+fn left_open(take arm: Arm, first_step: Vector, guide: Guide) -> Arm {
+  if arm.end != :tip { return arm }
+
+  // The other arm may turn a little, so this has a pixel to spare.
+  limit = guide.spacing(first_step) * crowding + 1.0
+  while comes_round_to_itself(first_step, [], arm.points, limit) { _ = arm.points.pop() }
+
+  arm
 }
 
 // Pulls an arm back until it doesn't end at a seam. It's none if nothing would be left.
