@@ -60,7 +60,7 @@ It's also proved that a design is welcomed into the herd just when it isn't blan
 - That no pair is missed where only a stripe's edge lies on a seam. The threads are compared with the drawn shapes, for bold and thin doodles and for single stripes of any width and angle.
 - How alike two coats are, the trot, saving, Undo and the rest of the page. The page tests read stripes back from the canvases.
 
-The rules are about the flat cloth. A trotting animal's stripes are drawn with half the detail and bend with its body, and nothing checks the rules there.
+The proofs are about the flat cloth. A trotting animal's stripes are drawn with half the detail and bend with its body. It's tested that no pose folds or tears the cloth, and that those stripes keep out of plain marks and touch only their hosts and forks.
 
 ## The code
 

@@ -21,10 +21,9 @@ const up_the_neck = xy(0.72, -0.69)
 
 pub fn Pose.place(self, point: Vector) -> Vector {
   if point.y < 450.0 and point.x > 450.0 {
-    return point.turned(
-      @nod * ramp((point - neck_root).dot(up_the_neck), 0.0, 200.0),
-      about: neck_root,
-    )
+    // The nod fades out down the chest, or the cloth would tear where the leg takes over.
+    share = ramp((point - neck_root).dot(up_the_neck), 0.0, 200.0) * ramp(point.y, 450.0, 350.0)
+    return point.turned(@nod * share, about: neck_root)
   }
 
   if point.x > 450.0 {

@@ -1,4 +1,5 @@
-import ./curves { resampled }
+import random
+import ./curves { is_inside, resampled }
 import ./suit
 
 test "a pose that's at rest moves nothing" (x: u16, y: u16) {
@@ -19,4 +20,34 @@ test "no stride tears the suit" (hundredths: u16) {
   stance = trotting(F64(hundredths) / 100.0, 1.0, nod: 0.2)
   outline = resampled(suit.outline, 2.0).map(point => stance.near.place(point))
   for at in 1..outline.size { expect outline[at - 1].distance_to(outline[at]) < 6.0 }
+}
+
+// Either side of the keeper or of a zebra, at any moment of the trot.
+pub fn any_pose(edit rng: random.Rng) -> Pose {
+  (phase, effort) = (rng.float() * 2.0 * pi, min(rng.float() * 2.0, 1.0))
+  stance = if rng.below(2) == 0 {
+    keeper_trotting(phase, effort)
+  } else {
+    trotting(phase, effort, nod: rng.float() * 0.5 - 0.05)
+  }
+
+  if rng.below(2) == 0 { stance.near } else { stance.far }
+}
+
+// A fold would lay one stripe over another. Each tiny corner straddles a multiple of ten, since
+// that's where one joint takes over from the next.
+test "no pose folds or tears the cloth anywhere" (seed: u32) {
+  set_time_limit(120s)
+  var rng = random.new(seed)
+  pose = any_pose(edit rng)
+  for x in 100..970 by 10 {
+    for y in 70..730 by 10 {
+      point = xy(F64(x) - 0.01, F64(y) - 0.01)
+      corner = pose.place(point)
+      across = (pose.place(point + xy(0.02, 0.0)) - corner) / 0.02
+      down = (pose.place(point + xy(0.0, 0.02)) - corner) / 0.02
+      is_smooth = across.sideways().dot(down) > 0.0 and max(across.length(), down.length()) < 3.0
+      expect is_smooth or not is_inside(point, suit.outline)
+    }
+  }
 }

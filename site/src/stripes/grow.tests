@@ -206,7 +206,7 @@ test "a fork ends inside its host's ink" (seed: u32) {
 
 fn overlap(a: [Vector], b: [Vector]) -> Bool { pokes_into(a, b) or pokes_into(b, a) }
 
-fn pokes_into(a: [Vector], b: [Vector]) -> Bool {
+pub fn pokes_into(a: [Vector], b: [Vector]) -> Bool {
   (xs, ys) = (b.map(corner => corner.x), b.map(corner => corner.y))
   (left, right, top, bottom) =
     (xs.min() else 0.0, xs.max() else 0.0, ys.min() else 0.0, ys.max() else 0.0)
