@@ -81,7 +81,6 @@ fn Stripe.step_is_clear_behind(self, later: Int) -> Bool {
   step = @step(later)
   var at = 0
   while at < later - 1 {
-    invariant at >= 0
     invariant every earlier in 0..min(at, later - 1) { not step.meets(@step(earlier)) }
 
     if step.meets(@step(at)) { return false }

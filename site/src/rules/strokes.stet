@@ -67,7 +67,6 @@ fn cover(edit discs: List<Disc>, span: Segment, reach: Reach) {
 
   gaps = gap_count(span)
   for at in 0..=gaps {
-    invariant every disc in old discs { discs.has(disc) }
     invariant every done in 0..at { discs.has(disc_at(span, done, gaps, reach)) }
 
     // A span begins where the last one ended.
@@ -118,7 +117,6 @@ proof fn a_disc_covers_it(point: Point, span: Segment, share: Share, gaps: Gaps,
   claim any at in 0..=gaps { disc_at(span, at, gaps, reach).covers(point) }
 
   spec at = min(share.part * gaps / share.whole, gaps - 1)
-  prove 0 <= at and 0 <= share.part * gaps - at * share.whole <= share.whole
   one_neighbor_is_near(point, span, share, at, gaps, reach)
   rounding_is_allowed_for(point, span, at, gaps, reach)
   rounding_is_allowed_for(point, span, at + 1, gaps, reach)
@@ -156,8 +154,6 @@ proof fn one_neighbor_is_near(
   prove ax - bx == dx and ay - by == dy
   scaling_keeps_lengths_in_order(x, y, share.whole * reach, gaps)
   an_end_is_nearly_as_near(ax, ay, bx, by, of_a, of_b, gaps * reach, gaps * 40)
-  prove (gaps * reach) * (gaps * reach) + (gaps * 40) * (gaps * 40)
-    <= (gaps * (reach + 8)) * (gaps * (reach + 8))
 }
 
 // If a blend of a and b is within `reach` of zero, and they're at most twice `half` apart, then one
@@ -184,6 +180,7 @@ proof fn an_end_is_nearly_as_near(
 
   claim min(a, b) <= reach * reach + half * half
 
+  // The blend's squared length is the blend of theirs, less a dip that's deepest halfway.
   prove x * x + y * y == whole * (of_a * a + of_b * b) - of_a * of_b * apart
   the_dip_is_shallow(a, b, apart, of_a, of_b, reach * reach, half * half)
 }
@@ -205,9 +202,6 @@ proof fn the_dip_is_shallow(
   claim min(a, b) <= floor + dip
 
   prove 4 * (of_a * of_b) <= whole * whole
-  prove of_a * of_b * apart <= whole * whole * dip
-  prove whole * min(a, b) <= of_a * a + of_b * b
-  prove whole * whole * min(a, b) <= whole * whole * (floor + dip)
 }
 
 proof fn rounding_is_allowed_for(point: Point, span: Segment, at: Int, gaps: Gaps, reach: Reach) {
@@ -233,7 +227,6 @@ proof fn a_nudge_stays_in_reach(x: Int, y: Int, to_x: Int, to_y: Int, scale: Int
   claim to_x * to_x + to_y * to_y <= (reach + 2) * (reach + 2)
 
   triangle_inequality(x, y, scale * reach, dx, dy, 2 * scale)
-  scaling_keeps_lengths_in_order(to_x, to_y, reach + 2, scale)
 }
 
 proof fn scaling_keeps_lengths_in_order(x: Int, y: Int, length: Int, scale: Int) {

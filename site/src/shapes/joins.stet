@@ -152,13 +152,14 @@ fn runs_under(stripe: Stripe, band: [Vector], stitches: [Point]) -> List<Run> {
   for at, stitch in stitches {
     invariant every run in runs { run.first <= run.last < at }
     invariant every run in runs { is_visit(run, stripe, stitches) }
+
+    // Each run is whole, as far as the seam has been followed.
     invariant every run in runs {
       stays_away(stripe, stitches, run.first - 4, run.first - 1)
         and stays_away(stripe, stitches, run.last + 1, min(run.last + 4, at - 1))
     }
 
     invariant stays_away(stripe, stitches, (runs.last()?.last else -1) + 1, at - 1)
-    invariant every span: Int { runs.count(run => run.has(span)) <= 1 }
     invariant every earlier in 0..at {
       if meets_seam(stripe, stitches, earlier) { runs.count(run => run.has(earlier)) == 1 }
     }

@@ -64,6 +64,8 @@ fn match_along(seam: Seam, coat: Coat) -> Match {
   }
 
   proof near_a_seam_is_near_its_panel(coat, seam.parts.0.panel(), seam.stitches)
+
+  // The same goes for the far side.
   proof near_a_seam_is_near_its_panel(coat, seam.parts.1.panel(), seam.stitches)
   Match { seam, joins: joins_along(seam.stitches, coat) }
 }
