@@ -164,6 +164,16 @@ test "a zebra's design can be tried on, and taken off again" {
   expect saved_design(tab) == upright()
 }
 
+test "trying on a zebra's design during the trot doesn't lose the keeper's own" {
+  tab = open_herd(three_designs())
+  tab.set_reduced_motion(false)
+  run_drill(tab)
+  tab.click("Try on Barcode's stripes")
+  tab.reload()
+  expect saved_design(tab) == three_designs()[1]
+  expect saved_herd(tab) == three_designs() + [upright()]
+}
+
 test "a zebra that's sent away can be brought back" {
   tab = open_herd(three_designs())
   run_drill(tab)
