@@ -174,6 +174,26 @@ test "trying on a zebra's design during the trot doesn't lose the keeper's own" 
   expect saved_herd(tab) == three_designs() + [upright()]
 }
 
+type Stage = lining_up | trotting | finished | newcomer_sent_away
+
+test "whenever a zebra's design is tried on, the keeper's own can be worn again at the next visit" {
+  set_time_limit(120s)
+  tab = open_herd([broad_level()])
+  tab.set_reduced_motion(false)
+  tab.click(role(:tab, "Trot"))
+  stage = each(Stage.all)
+  if stage != :lining_up { wait(1s) }
+  if stage is :finished | :newcomer_sent_away { tab.click("Skip to the end") }
+  if stage == :newcomer_sent_away { tab.click("Send Barcode to another zoo") }
+  tab.click("Try on Humbug's stripes")
+
+  tab.reload()
+  tab.click(role(:tab, "Trot"))
+  expect saved_design(tab) == broad_level() and tab.count(css(".shelf li")) == 2
+  tab.click("Try on {tab.texts(css(".shelf h3"))[1]}'s stripes")
+  expect saved_design(tab) == upright()
+}
+
 test "a zebra that's sent away can be brought back" {
   tab = open_herd(three_designs())
   run_drill(tab)
