@@ -64,10 +64,11 @@ pub action trot(is_asked_for: Bool) {
 // Ends the drill, and gives its design to a new zebra.
 pub fn finish() {
   lined_up = @cast else return
-  design = lined_up.design
   @seconds = lined_up.course().seconds()
-  if @saved.change(it => it.welcome(design)) is some(zebra) { @newcomer = zebra }
+  if welcome(lined_up.design) is some(zebra) { @newcomer = zebra }
 }
+
+pub fn welcome(take design: Design) -> Zebra? { @saved.change(it => it.welcome(design)) }
 
 fn line_up(take design: Design) -> Lineup {
   look = Look.of(design)

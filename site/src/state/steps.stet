@@ -21,9 +21,14 @@ pub fn go_to(step: Step) {
   if step == :trot { drill.trot(false) } else { drill.trot.stop() }
 }
 
-// Puts a zebra's design on the suit, to work on.
+// Puts a zebra's design on the suit, to work on. Undo doesn't outlast a reload, so the herd keeps
+// the one that comes off.
 pub fn try_on(zebra: Zebra) {
   if zebra.design != studio.design {
+    if drill.welcome(studio.design) is some(newcomer) {
+      toasts.show("{newcomer.name()} has joined the herd, wearing your design.")
+    }
+
     studio.wear(zebra.design)
     toasts.show("You're wearing {zebra.name()}'s stripes. Undo brings back your own.")
   }

@@ -169,6 +169,7 @@ test "trying on a zebra's design during the trot doesn't lose the keeper's own" 
   tab.set_reduced_motion(false)
   run_drill(tab)
   tab.click("Try on Barcode's stripes")
+  expect tab.is_visible("Dizzy has joined the herd, wearing your design.")
   tab.reload()
   expect saved_design(tab) == three_designs()[1]
   expect saved_herd(tab) == three_designs() + [upright()]
