@@ -1,6 +1,6 @@
 import random
 import ../shapes/bands { band_around }
-import ../shapes/curves { distance_to_line, is_inside }
+import ../shapes/curves { distance_to_line, is_inside, resampled }
 import ../shapes/suit
 import ../shapes/vector { Vector, xy }
 import ./design { Brush, Mark, Spot, Style, mark }
@@ -202,6 +202,33 @@ test "a fork ends inside its host's ink" (seed: u32) {
       expect is_inside(Vector.of(end.ink.center), band_around(host.dabs))
     }
   }
+}
+
+// The ends that are counted as forks, but where the drawn stripe is cut off or misses its host.
+fn loose_forks(coat: Coat) -> List<Vector> {
+  var loose = List<Vector>()
+  for stripe in coat.stripes {
+    band = band_around(stripe.dabs)
+    for at in [0, stripe.dabs.size - 1] {
+      end = stripe.dabs[at]
+      host = band_around(coat.stripes[end.host else continue].dabs)
+      blunt_end = resampled([band[at], band[band.size - 1 - at]], 0.1)
+      is_whole = stripe.dabs.all(dab => dab.host is none or dab.ink.radius > 0)
+      if not (is_whole and blunt_end.any(place => is_inside(place, host))) {
+        loose.push(Vector.of(end.ink.center))
+      }
+    }
+  }
+
+  loose
+}
+
+test "Barcode's forks still join when its stripes are fine and thin" {
+  var design = samples.grevys
+  design.marks.push(mark(:fine, "150,420 700,440", radius: 40))
+  design.style.boldness = 25
+  coat = coat_for(design)
+  expect coat.stripes.any(stripe => stripe.fork_count() > 0) and loose_forks(coat) == []
 }
 
 fn overlap(a: [Vector], b: [Vector]) -> Bool { pokes_into(a, b) or pokes_into(b, a) }
