@@ -231,6 +231,17 @@ test "Barcode's forks still join when its stripes are fine and thin" {
   expect coat.stripes.any(stripe => stripe.fork_count() > 0) and loose_forks(coat) == []
 }
 
+test "every fork of a doodle is drawn joined to its host, bold or thin" (seed: u32) {
+  set_time_limit(120s)
+  var rng = random.new(seed)
+  var design = doodle(edit rng, seed)
+  expect loose_forks(coat_for(design)) == []
+
+  design.marks.push(mark(:fine, "160,330 720,330 720,480 160,480", radius: 56))
+  design.style = Style { ..design.style, spacing: 18 + rng.below(10), boldness: 25 + rng.below(15) }
+  expect loose_forks(coat_for(design)) == []
+}
+
 fn overlap(a: [Vector], b: [Vector]) -> Bool { pokes_into(a, b) or pokes_into(b, a) }
 
 pub fn pokes_into(a: [Vector], b: [Vector]) -> Bool {
