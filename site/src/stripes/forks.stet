@@ -9,8 +9,8 @@ import ./field { mix }
 import ./guide { Guide, depth_at }
 import ./sketch { Bead, End, Line, Sketch, seam_margin, step }
 
-// The bend stops this far short of its host's middle line, where it's well inside the ink.
-const last_offset = 1.2
+// The bend stops this far short of its host's middle line.
+pub const last_offset = 1.2
 
 // The cosine of the widest angle at which two lines can join.
 const widest_angle = 0.72

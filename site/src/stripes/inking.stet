@@ -4,6 +4,7 @@ import ../rules/geometry { Disc, distance_squared, waist_allowance, widest_radiu
 import ../rules/stripe { Dab, Stripe }
 import ../shapes/suit
 import ../shapes/vector { tenths }
+import ./forks { last_offset }
 import ./guide { Guide }
 import ./sketch { Bead, End, Line, Sketch, step }
 
@@ -12,6 +13,9 @@ const widest_gap = 1.35
 
 // However bold the stripes are, two of them take no more than this share of the space between.
 const fullest = 0.9
+
+// A fork stops a little short of its host's middle. With this radius, its ink gets all the way.
+const thinnest_fork: F64 = last_offset
 
 const plain_margin = 3.5
 const smoothing_passes = 10
@@ -29,14 +33,15 @@ pub fn ink(sketch: Sketch, guide: Guide) -> List<Stripe> {
   stripes
 }
 
-// Narrows a fork as it closes in, so that its blunt end is hidden inside its host.
+// Narrows a fork as it closes in, so that its blunt end is hidden inside its host. A thin host
+// can't hide it, and there it matters more that the two are joined.
 fn tucked_in(take dab: Dab, earlier: [Stripe]) -> Dab {
   host = earlier[dab.host else return dab]
   beside = host.dabs.min_by(other => distance_squared(other.ink.center, dab.ink.center))
     else panic("a host has dabs")
   distance = F64(distance_squared(beside.ink.center, dab.ink.center)).sqrt()
-  dab.ink.radius =
-    (F64(beside.ink.radius) + distance * 0.3 - 2.2 * tenths).to_int_clamped(0, dab.ink.radius)
+  hidden = F64(beside.ink.radius) + distance * 0.3 - 2.2 * tenths
+  dab.ink.radius = max(hidden, thinnest_fork * tenths).to_int_clamped(0, dab.ink.radius)
 
   // The host may be much narrower a little farther along.
   while dab.ink.radius > 0 and host.dabs.any(other => dab.ink.swallows(other.ink)) {
@@ -87,7 +92,10 @@ fn radii_of(sketch: Sketch, guide: Guide, tapers: [List<F64>], number: Int) -> L
   )
   var radii = shares.map(share => share * F64(guide.style.boldness) / 100.0)
   for _ in 0..smoothing_passes {
-    radii = List.filled_by(radii.size, at => min(average_around(radii, at), limits[at]))
+    radii = List.filled_by(radii.size, at => {
+      thinnest = if sketch.lines[number].host_at(at) is none { 0.0 } else { thinnest_fork }
+      min(max(average_around(radii, at), thinnest), limits[at])
+    })
   }
 
   radii
