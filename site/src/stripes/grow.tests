@@ -134,6 +134,16 @@ test "a fork is tucked into a host that narrows" {
   expect has_every_proposal(doodle(edit rng, seed))
 }
 
+test "a stripe isn't lost for forking inside a tight turn" {
+  marks = [
+    mark(:direction, "5,623 896,152 812,215 367,631 387,151 857,502 737,722"),
+    mark(:direction, "259,243 761,272 566,545"),
+  ]
+
+  style = Style { spacing: 48, boldness: 25, forking: 100, waviness: 57, seed: 2105 }
+  expect has_every_proposal(Design { marks, style })
+}
+
 test "no part of the starter's cloth is far from a stripe" {
   coat = coat_for(samples.starter)
   guide = Guide.of(samples.starter)
