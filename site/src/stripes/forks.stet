@@ -89,6 +89,14 @@ fn touches(bend: [Vector], host: [Vector]) -> Bool {
   steps_of(bend).any(own => host_steps.any(other => own.meets(other)))
 }
 
+// On the inside of its host's turn, a bend can tie a loop that's only a few steps long.
+pub fn has_a_loop(line: [Vector]) -> Bool {
+  steps = steps_of(line)
+  any later in 2..steps.size {
+    steps[..later - 1].any(earlier => earlier.meets(steps[later]))
+  }
+}
+
 fn steps_of(line: [Vector]) -> List<Segment> {
   List.filled_by(line.size - 1, at => Segment { from: line[at].point(), to: line[at + 1].point() })
 }

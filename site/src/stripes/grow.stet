@@ -34,7 +34,7 @@ pub fn coat_for(design: Design) -> Coat {
   guide = Guide.of(design)
   var coat = Coat(guide.cloth)
 
-  // A stripe that broke a rule would be left out, though the tests have never seen that happen.
+  // A stripe that broke a rule would be left out. It's tested that the tracer proposes none.
   _ = coat.fill(proposals(design, guide))
   prove every point: Point {
     if design.is_plain_at(point) {

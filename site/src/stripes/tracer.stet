@@ -6,7 +6,7 @@ import ../shapes/curves { heading_at }
 import ../shapes/suit
 import ../shapes/vector { Vector }
 import ./field { corners }
-import ./forks { bend_into }
+import ./forks { bend_into, has_a_loop }
 import ./guide { Guide, depth_at }
 import ./sketch { End, Line, Sketch, seam_margin, step }
 
@@ -110,7 +110,7 @@ fn grow(
     if may_fork
         and neighbor is some(host)
         and bend_into(host, place, heading, sketch, guide) is some(bend)
-        and not bends_into_itself(bend, points, other_arm, spacing * crowding) {
+        and not bends_into_itself(bend, seed, points, other_arm, spacing * crowding) {
       return Arm { points: points + bend, end: :fork(host.line, bend.size) }
     }
   }
@@ -139,7 +139,14 @@ fn comes_round_to_itself(place: Vector, arm: [Vector], other_arm: [Vector], limi
     or beyond_seed.any(point => point.distance_to(place) < limit)
 }
 
-fn bends_into_itself(bend: [Vector], arm: [Vector], other_arm: [Vector], limit: F64) -> Bool {
+fn bends_into_itself(
+  bend: [Vector],
+  seed: Vector,
+  arm: [Vector],
+  other_arm: [Vector],
+  limit: F64,
+) -> Bool {
+  if has_a_loop(other_arm.reversed() + [seed] + arm + bend) { return true }
   any at in 0..bend.size {
     comes_round_to_itself(bend[at], arm + bend[..at], other_arm, limit)
   }
