@@ -61,6 +61,13 @@ test "a click isn't a direction, and erasing bare cloth does nothing" {
   expect saved_design(tab) == upright() and tab.is_disabled("Undo")
 }
 
+test "a click that slips down and back isn't a direction either" {
+  tab = open_with(upright())
+  stroke(tab, "200,400 200,408 200,400")
+  expect saved_design(tab) == upright()
+  expect tab.is_visible("A direction needs a line, so keep pressing and drag.")
+}
+
 test "a stroke that runs off the mat ends at its edge" {
   tab = open_with(upright())
   stroke(tab, "900,400 1100,400")

@@ -16,6 +16,11 @@ test "lines that are drawn opposite ways agree" {
   expect degrees_at(marks, 400.0, 400.0).is_near(90.0, 0.01)
 }
 
+test "a line that goes down and comes back up is upright at its turn too" {
+  marks = [mark(:direction, "400,400 400,414 400,428 400,414")]
+  expect degrees_at(marks, 400.0, 440.0).is_near(90.0, 0.01)
+}
+
 test "each line rules nearby, and halfway they count equally" {
   marks = [mark(:direction, "200,350 200,450"), mark(:direction, "565,365 635,435")]
   expect degrees_at(marks, 200.0, 400.0).is_near(90.0, 0.5)
