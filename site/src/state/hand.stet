@@ -1,11 +1,10 @@
 // The tool that's in the keeper's hand, and the stroke that's being made with it.
 import widgets/toasts
-import ../shapes/curves { length_of }
 import ../shapes/vector { Vector }
 import ../stripes/design { Brush, BrushRadius, Mark, Spot }
 import ./studio
 
-// A direction that's shorter than this was probably meant as a click.
+// A direction that never gets this far from its start was probably meant as a click.
 const shortest_direction = 14.0
 
 // Leaving out smaller moves steadies the line.
@@ -55,7 +54,9 @@ pub fn move_to(at: Vector) {
 
 pub fn lift() {
   mark = @wet_mark.take() else return
-  if mark.brush == :direction and length_of(mark.line()) < shortest_direction {
+  line = mark.line()
+  if mark.brush == :direction
+      and line.all(place => place.distance_to(line[0]) < shortest_direction) {
     toasts.show("A direction needs a line, so keep pressing and drag.")
   } else {
     studio.add_mark(mark)

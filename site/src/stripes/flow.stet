@@ -1,12 +1,18 @@
 // Which way the stripes run at each place, blended from the keeper's direction lines.
 import math { tau }
 import random
-import ../shapes/curves { heading_at, resampled }
+import ../shapes/curves { resampled }
 import ../shapes/vector { Vector, xy }
 import ./design { Design, Mark, Style }
 import ./field { Field, corners }
 
 const sample_spacing = 16.0
+
+// The cosine of 120 degrees. A right angle is only a corner, as in a slope that's drawn by key.
+const turning_back = -0.5
+
+// Two samples with such a turn between them can be too close together to point anywhere.
+const shortest_way = 5.0
 
 // Within about this distance of a line, its pull stops growing.
 const softness = 22.0
@@ -41,9 +47,22 @@ pub fn headings_at(places: [Vector], directions: [Mark]) -> List<Vector> {
 
 fn samples_of(mark: Mark) -> List<Sample> {
   line = resampled(mark.line(), sample_spacing)
-  List.filled_by(line.size, at => {
-    Sample { place: line[at], doubled: Vector.at_angle(2.0 * heading_at(line, at).angle()) }
-  })
+  var samples = List<Sample>()
+  for at, place in line {
+    (behind, ahead) = (place - line[max(at - 1, 0)], line[min(at + 1, line.size - 1)] - place)
+
+    // Where the line turns back, the way there and the way back agree.
+    way = if behind.unit().dot(ahead.unit()) < turning_back {
+      behind - ahead
+    } else {
+      behind + ahead
+    }
+
+    if way.length() < shortest_way { continue }
+    samples.push(Sample { place, doubled: Vector.at_angle(2.0 * way.angle()) })
+  }
+
+  samples
 }
 
 fn blend(samples: [Sample], place: Vector) -> Vector {
