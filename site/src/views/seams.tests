@@ -61,6 +61,18 @@ test "choosing a seam colors the stripes that cross it, and the parts can be put
   expect inks(tab, "277,350 277,480 554,350") == "###"
 }
 
+// The last seam's ten pairs run from x = 400 to the left, so the sixth from the end is at x = 277.
+test "one stripe can be followed across its seam with the keyboard" {
+  tab = open_with(upright())
+  tab.click(role(:tab, "Seams"))
+  tab.click("Shoulders to front leg 11 pairs")
+  tab.focus("Follow a pair")
+  tab.press("end")
+  for _ in 0..5 { tab.press("left") }
+  expect inks(tab, "193,350 208,350 224,350 193,490 208,490 224,490") == "?.#?.#"
+  expect tab.count(css(".seams [aria-pressed=true]")) == 0
+}
+
 test "the saved pattern has each part, with its stripes" {
   tab = open_with(upright())
   tab.click(role(:tab, "Seams"))
