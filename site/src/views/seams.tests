@@ -3,6 +3,7 @@ import ../shapes/curves { distance_to_line, is_inside, points }
 import ../helpers { color, inks, on_screen, open_with, saved_design, stroke, upright }
 import ../rules/stripe { Stripe }
 import ../shapes/suit
+import ../stripes/design { Design, Style }
 import ../stripes/grow { coat_for }
 import ../stripes/guide { depth_at }
 import ../stripes/samples
@@ -170,6 +171,27 @@ test "choosing a seam colors all of its thin stripes, and no others" {
   chest = suit.seams[2].stitches.map(Vector.of)
   for stripe in colored {
     expect stripe.dabs.any(dab => distance_to_line(Vector.of(dab.ink.center), chest) < 2.5)
+  }
+}
+
+test "the keyboard picks out each stripe that has a thread, one at a time" {
+  set_time_limit(120s)
+  design = Design { ..upright(), style: Style { spacing: 48, waviness: 0 } }
+  coat = coat_for(design)
+  var unseen =
+    Layout.of(coat).matches.flat_map(seam_match => seam_match.joins.map(join => join.stripe))
+  tab = open_with(design)
+  tab.click(role(:tab, "Seams"))
+  tab.type("Pull apart", "0")
+  tab.focus("Follow a pair")
+  expect unseen.size > 10 and not coat.stripes.any(stripe => is_colored(tab, stripe))
+  while not unseen.is_empty() {
+    tab.press("right")
+    [number] = List
+        .filled_by(coat.stripes.size, at => at)
+        .filter(at => is_colored(tab, coat.stripes[at]))
+      else panic("one stripe should be colored")
+    _ = unseen.remove(unseen.find(number) else panic("that stripe has no other thread"))
   }
 }
 
