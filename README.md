@@ -3,7 +3,7 @@
 The zoo's escape drill is today, and you're the zebra. Brush a few lines over a baggy suit, and a whole coat of stripes grows from them, forking and tapering to stay evenly spaced.
 
 1. **Brush.** Drag *Direction* lines the way the stripes should run, and paint where they should be *Broad*, *Fine* or *Plain*. *Erase* takes one mark off, and *Blank suit* takes them all. Press `?` for the keys, which can also draw.
-2. **Seams.** The suit comes apart into five pieces, with a thread from each stripe to its partner. You can save the pattern as SVG.
+2. **Seams.** The suit comes apart into five pieces, with a thread from each stripe to its partner. Point at a stripe, or slide *Follow a pair*, to color it on both sides. You can save the pattern as SVG.
 3. **Trot.** Trot past real zebras, which wear earlier designs. Those that find your stripes at least half like their own follow you. When the trot ends, a new zebra wears your design. *Try on* puts a zebra's design on the suit, and first gives yours to a new zebra if none wears it.
 
 Your design and the herd are kept in the browser. The herd begins with four zebras, and its newest six watch each drill.

@@ -97,6 +97,11 @@ pub table label_place_of(part: Part) -> Vector {
   :back_leg  => xy(362.0, 670.0)
 }
 
+// Seam by seam, and along each from one end to the other.
+pub fn Layout.joins_in_order(self) -> List<Join> {
+  @matches.flat_map(seam_match => seam_match.joins.sorted_by(join => join.run.first))
+}
+
 // The stripe that shows at a place, when the parts are this share of the way apart.
 pub fn Layout.stripe_at(self, place: Vector, apart: F64) -> Int? {
   for piece in @pieces {

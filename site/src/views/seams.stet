@@ -18,14 +18,16 @@ pub view Seams() {
   var percent_apart = 0
   var pointer: Vector? = none
   var chosen_seam: Int? = none
+  var followed_pair = 0  // They're numbered from 1.
 
   live layout = Layout.of(studio.coat)
+  live pairs = @layout.joins_in_order()
   live apart = F64(@percent_apart) / 100.0
   live pointed_at = if @pointer is some(place) { @layout.stripe_at(place, @apart) } else { none }
   live picked: List<Int> = match (@pointed_at, @chosen_seam) {
     (some(stripe), _) => [stripe]
     (none, some(seam)) => @layout.matches[seam].joins.map(join => join.stripe)
-    (none, none) => []
+    (none, none) => if @pairs.get(@followed_pair - 1) is some(join) { [join.stripe] } else { [] }
   }
 
   task paint {
@@ -64,7 +66,7 @@ pub view Seams() {
     </div>
     <aside class="panel">
       <section>
-        <Summary layout={@layout}/>
+        <Summary pairs={@pairs.size}/>
         <Slider
           label="Pull apart"
           low={0}
@@ -75,9 +77,21 @@ pub view Seams() {
             @percent_apart = value
           }
         />
+        <Slider
+          label="Follow a pair"
+          low={0}
+          high={@pairs.size}
+          amount={@followed_pair}
+          is_disabled={@pairs.is_empty()}
+          on.slide={(@followed_pair, @chosen_seam, @pointer) = (value, none, none)}
+        />
       </section>
       <section>
-        <SeamList layout={@layout} chosen={edit @chosen_seam} on.choose={@pointer = none}/>
+        <SeamList
+          layout={@layout}
+          chosen={edit @chosen_seam}
+          on.choose={(@followed_pair, @pointer) = (0, none)}
+        />
         <p class="hint">
           "These are the parts for one side. The other side is their mirror image."
         </p>
@@ -98,12 +112,10 @@ pub view Seams() {
   </div>
 }
 
-view Summary(layout: Layout) {
-  live pairs = layout.matches.sum(seam_match => seam_match.joins.size)
-
-  <h2 class="tally">"{@pairs.with_noun("matched pair", "matched pairs")}"</h2>
+view Summary(pairs: Int) {
+  <h2 class="tally">"{pairs.with_noun("matched pair", "matched pairs")}"</h2>
   <p class="hint">
-    if @pairs == 0 {
+    if pairs == 0 {
       "No stripe reaches a seam yet. Brush some onto the suit first."
     } else {
       "A thread ties each stripe that reaches a seam to its one partner on the other side. Point at a stripe to follow it across."
