@@ -6,7 +6,7 @@ The zoo's escape drill is today, and you're the zebra. Brush a few lines over a 
 2. **Seams.** The suit comes apart into five pieces, with a thread from each stripe to its partner. Point at a stripe, or slide *Follow a pair*, to color it on both sides. You can save the pattern as SVG.
 3. **Trot.** Trot past real zebras, which wear earlier designs. Those that find your stripes at least half like their own follow you. When the trot ends, a new zebra wears your design. *Try on* puts a zebra's design on the suit, and first gives yours to a new zebra if none wears it.
 
-Your design and the herd are kept in the browser. The herd begins with four zebras, and its newest six watch each drill.
+Your design and the herd are kept in the browser, but Undo only lasts until the page is reloaded. The herd begins with four zebras, and its newest six watch each drill.
 
 It's written in Stet, whose pages are experimental. It has only been tried in Chromium.
 
@@ -14,6 +14,12 @@ It's written in Stet, whose pages are experimental. It has only been tried in Ch
     stet prove          # proves the claims
     stet test           # runs the tests, which need Node 22.15 or later, and Chromium
     stet release        # writes the site to site/dist
+
+## Questions for the owner
+
+- **May a small patch stay bare?** A stripe is left out if it would be a speck, or would end at a seam. So fine stripes can leave a gap of about two and a half spacings beside a seam, and an island some 30 pixels wide among plain marks may get none. Filling those would take specks, or a looser rule at seams.
+- **Should Undo outlast a reload?** Today *Blank suit* and then a reload loses a design that no zebra wears.
+- **Should saving outlast a crash?** A browser that's killed can lose its latest changes, and a save that can't be read gives way to the starter without a word. Safer storage would mean moving what people have saved.
 
 ## The rules
 
@@ -37,7 +43,7 @@ A stripe is a row of round dabs of ink. The tracer proposes stripes, and **each 
 
 For the coat of any design, which `coat_for` makes:
 
-- No dab covers any point that the plain brush has been over.
+- No dab covers any point of a plain mark, as it's tinted on the suit. A mark leaves out moves of under 7 pixels, so the brush's ring can have been a little outside it.
 - The rules about stitches hold at every stitch of every seam, including the one at the outline. Both pieces of a seam have all its stitches, which the build works out for the prover.
 - The local spacing is the one that you chose. It can be less only if there's a fine mark, down to 58%, and more only if there's a broad one, up to 160%. The code clamps it to that range.
 - If a stripe is left out, each later fork still runs into the host that was meant. A fork into the missing stripe becomes an ordinary end.
@@ -52,7 +58,8 @@ It's also proved that a design is welcomed into the herd just when it isn't blan
 
 ## What's only tested
 
-- That the tracer follows your lines, forks and tapers, and that none of its stripes is refused. That's tried on generated doodles. A dense scribble can, rarely, have one refused.
+- That the tracer follows your lines, forks and tapers, and that none of its stripes is refused. That's tried on generated doodles, lines that double back, and forks inside tight turns.
+- That a fork's ink joins its host's, however thin they are. The proof only brings their middles close.
 - That it fills the cloth, since a bare suit would keep every proved rule. On doodles and circles, no place that's tried is over one and a half spacings from a stripe, except within a spacing of a plain mark or 7 pixels of a seam.
 - Just where a broad or fine mark changes the spacing, and that a seam's stitches go right up to the outline.
 - That the shapes that are drawn keep the rules as the dabs do.
