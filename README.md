@@ -5,8 +5,9 @@ The zoo's escape drill is today, and you're the zebra. Brush a few lines over a 
 1. **Brush.** Drag *Direction* lines the way the stripes should run, and paint where they should be *Broad*, *Fine* or *Plain*. *Erase* takes one mark off, and *Blank suit* takes them all. Press `?` for the keys, which can also draw.
 2. **Seams.** The suit comes apart into five pieces, with a thread from each stripe to its partner. Point at a stripe, or slide *Follow a pair*, to color it on both sides. You can save the pattern as SVG.
 3. **Trot.** Trot past real zebras, which wear earlier designs. Those that find your stripes at least half like their own follow you. When the trot ends, a new zebra wears your design. *Try on* puts a zebra's design on the suit, and first gives yours to a new zebra if none wears it.
+4. **Cut.** Give your *Face height*, *Seam allowance* and *Cloth width*, and all ten pieces are laid out on cloth at true size. *Save for printing* gives one SVG, in millimeters, for a fabric printer.
 
-Your design and the herd are kept in the browser, but Undo only lasts until the page is reloaded. The herd begins with four zebras, and its newest six watch each drill.
+Your design, the herd and Cut's settings are kept in the browser. The settings aren't part of a design, so Undo, *Try on* and the herd ignore them. The herd begins with four zebras, and its newest six watch each drill.
 
 It's written in Stet, whose pages are experimental. It has only been tried in Chromium.
 
@@ -15,11 +16,11 @@ It's written in Stet, whose pages are experimental. It has only been tried in Ch
     stet test           # runs the tests, which need Node 22.15 or later, and Chromium
     stet release        # writes the site to site/dist
 
-## Questions for the owner
+## Limits
 
-- **May a small patch stay bare?** A stripe is left out if it would be a speck, or would end at a seam. So fine stripes can leave a gap of about two and a half spacings beside a seam, and an island some 30 pixels wide among plain marks may get none. Filling those would take specks, or a looser rule at seams.
-- **Should Undo outlast a reload?** Today *Blank suit* and then a reload loses a design that no zebra wears.
-- **Should saving outlast a crash?** A browser that's killed can lose its latest changes, and a save that can't be read gives way to the starter without a word. Safer storage would mean moving what people have saved.
+- **A small patch may stay bare.** A stripe is left out if it would be a speck, or would end at a seam. So fine stripes can leave a gap of about two and a half spacings beside a seam, and an island some 30 pixels wide among plain marks may get none.
+- **Undo doesn't outlast a reload.** *Blank suit* and then a reload loses a design that no zebra wears.
+- **Saving may not outlast a crash.** A browser that's killed can lose its latest changes, and a save that can't be read gives way to the starter without a word.
 
 ## The rules
 
@@ -28,6 +29,14 @@ It's written in Stet, whose pages are experimental. It has only been tried in Ch
 - **A new stripe starts only where the gap exceeds the local spacing.** Both are measured from the middles of stripes. A switch on the page shows each start, with a ring of that size.
 - **Every stripe that reaches a seam has exactly one partner on the other side.** No stripe ends or forks at a seam. The seams are the five between the pieces. The suit's far side is the mirror image of the near one, so along the outline a stripe meets its own reflection.
 - **A stripe has one thread, and counts as one pair, each time that it meets a seam,** however thin it is. It meets a seam wherever its middle crosses, or its ink lies on a stitch. The stitches are 2 pixels apart, with a last one at the outline, so ink that only grazes the seam between two of them doesn't count. Ink that stays on the seam, or leaves it and is back within four stitches, is still the same pair.
+
+On the cloth:
+
+- **Every piece lies wholly on the cloth that you're told to buy, and no two overlap.** Cutting lines are at least 1 cm from each other and from the cloth's edges. A piece is upright or upside down, with the suit's length across the cloth. The layout depends on the three settings alone, and the first ones take 9 m at most. If a piece is too wide, nothing is shrunk, laid out or saved.
+- **Sewn with the notches matched, each side is the coat that you designed.** The far side's five pieces mirror the near side's. A cutting line is one allowance outside its sewing line, with rounded corners.
+- **Stripes carry on into the allowance, and keep their rules there.** Beyond a seam, it shows what the neighboring piece does. Beyond the outline, a stripe runs on for at least 5 mm, unless it's tapering off. No stripe is printed outside a cutting line.
+- **Only stripes and the face hole are printed inside a sewing line.** The hole is 20 cm across, and on the near shoulders alone. The sewing line itself isn't printed, since it would show. Notches, letters and names are in the allowance, at least 5 mm from it.
+- **Each seam has two notches and a letter, on both its pieces.** The near side has A to E, and the far side F to K, without I. The notches aren't evenly placed, so they don't match if a piece is the wrong way round.
 
 ## What's proved
 
