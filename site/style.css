@@ -139,6 +139,32 @@ body {
   align-items: center;
 }
 
+.setting {
+  grid-template-columns: minmax(0, 1fr) 7.5rem;
+  align-items: center;
+  gap: 0.2rem 0.75rem;
+}
+
+.setting small {
+  grid-column: 1 / -1;
+}
+
+.figures {
+  display: grid;
+  grid-template-columns: 1fr auto;
+  gap: 0.3rem;
+  margin: 0;
+}
+
+.figures > * {
+  margin: 0;
+}
+
+.figures dd {
+  font-weight: 600;
+  text-align: end;
+}
+
 .tally {
   margin: 0;
   font: 600 1.15rem var(--font-heading);

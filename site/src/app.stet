@@ -2,6 +2,7 @@ import widgets/tabs
 import widgets/toasts
 import ./state/steps { Step }
 import ./views/brushing { Brushing }
+import ./views/cutting { Cutting }
 import ./views/keys
 import ./views/seams { Seams }
 import ./views/trotting { Trotting }
@@ -31,6 +32,7 @@ view Page() {
           :brush => <Brushing/>
           :seams => <Seams/>
           :trot => <Trotting/>
+          :cut => <Cutting/>
         }
       </tabs.Panel>
     </main>

@@ -3,7 +3,7 @@
 import ../shapes/curves { curve, points, resampled }
 import ../shapes/hide { Hide, below_the_hips }
 import ../shapes/pose { Stance }
-import ../shapes/suit
+import ../shapes/suit { face_center }
 import ../shapes/vector { Vector, xy }
 import ./pen { Pen }
 
@@ -13,7 +13,6 @@ const hem_color = "#3a342c"
 const thread_color = "#17a398"
 const shadow = "70 52 28"
 
-pub const face_center = xy(688.0, 296.0)
 pub const face_radius = 47.0
 
 const mane_roots = resampled(curve("540,246 580,198 644,138 718,96 796,80"), 9.0)

@@ -88,3 +88,18 @@ pub fn is_inside(point: Vector, outline: [Vector]) -> Bool {
 
   crossings % 2 == 1
 }
+
+// The smallest upright box that holds some points.
+pub data Bounds { low: Vector, high: Vector }
+
+pub fn Bounds.around(line: [Vector]) -> Bounds {
+  var low = line[0], high = line[0]
+  for point in line {
+    low = xy(min(low.x, point.x), min(low.y, point.y))
+    high = xy(max(high.x, point.x), max(high.y, point.y))
+  }
+
+  Bounds { low, high }
+}
+
+pub fn Bounds.size(self) -> Vector { @high - @low }

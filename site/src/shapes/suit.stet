@@ -3,7 +3,7 @@
 import ../rules/geometry { Point, distance_squared }
 import ../rules/panels { Panel }
 import ./curves { curve, is_inside, points, resampled }
-import ./vector { Vector, tenths }
+import ./vector { Vector, tenths, xy }
 
 pub const outline: List<Vector> = curve("""
   790,76 830,98 862,142 898,196 938,246 960,292 948,338 906,356 862,338 818,310 792,318 770,364
@@ -12,6 +12,9 @@ pub const outline: List<Vector> = curve("""
   285,722 164,722 164,722 172,678 155,626 158,566 132,506 112,436 113,360 145,295 205,260 275,252
   350,270 430,286 496,272 540,242 578,194 642,134 716,92 790,76
   """)
+
+// Where the keeper looks out, on the near side.
+pub const face_center = xy(688.0, 296.0)
 
 const stitch_length = 2.0
 

@@ -9,6 +9,7 @@ pub table Step | label: Str {
   brush        | "Brush"
   seams        | "Seams"
   trot         | "Trot"
+  cut          | "Cut"
 }
 
 pub var current = Step.brush

@@ -1,4 +1,4 @@
-// The last step: the keeper trots past the herd.
+// The third step: the keeper trots past the herd.
 import browser
 import icons { Icon }
 import widgets/toasts
@@ -8,6 +8,7 @@ import ../art/pen { Pen }
 import ../shapes/vector { xy }
 import ../state/drill
 import ../state/screen
+import ../state/steps
 import ./shelf { Shelf }
 
 pub view Trotting() {
@@ -55,6 +56,7 @@ pub view Trotting() {
             <Icon name={icons.fast_forward}/>"Skip to the end"
           }
         </button>
+        <button on.click={steps.go_to(:cut)}>"Cut it out"<Icon name={icons.arrow_right}/></button>
       </div>
     </div>
     <Shelf/>

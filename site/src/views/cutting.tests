@@ -1,0 +1,81 @@
+import test_tabs { BrowserTab, css, open_tab, role }
+import ../helpers { open_with, saved_design, stroke, upright }
+import ../stripes/samples
+
+with test_tabs
+
+fn open_cut() -> BrowserTab {
+  tab = open_tab("/")
+  tab.click(role(:tab, "Cut"))
+  tab
+}
+
+fn set(tab: BrowserTab, setting: Str, amount: Str) {
+  tab.type(setting, amount)
+  tab.press("enter")
+}
+
+fn amounts(tab: BrowserTab) -> List<Text> {
+  ["Face height", "Seam allowance", "Cloth width"].map(setting => tab.value(setting))
+}
+
+fn figures(tab: BrowserTab) -> List<Text> { tab.texts(css(".figures dd")) }
+
+test "the suit scales with the face height" {
+  tab = open_cut()
+  expect amounts(tab) == ["150", "15", "150"]
+  expect tab.texts(css(".setting .input")) == ["cm", "mm", "cm"]
+  expect figures(tab)[..2] == ["227 cm", "300 cm"]
+  set(tab, "Face height", "100")
+  expect figures(tab)[..2] == ["152 cm", "200 cm"]
+}
+
+test "a setting is a whole number in its range" {
+  tab = open_cut()
+  for (setting, low, high) in [
+    ("Face height", 90, 180), ("Seam allowance", 10, 30), ("Cloth width", 110, 180),
+  ] {
+    for (entered, kept) in [(low, low), (low - 1, low), (high, high), (high + 1, high)] {
+      set(tab, setting, "{entered}")
+      expect tab.value(setting) == "{kept}"
+    }
+  }
+
+  expect tab.is_visible("Cloth width has to be from 110 to 180 cm.")
+  for entered in ["120.5", ""] { set(tab, "Face height", entered) }
+  tab.reload()
+  tab.click(role(:tab, "Cut"))
+  expect amounts(tab) == ["180", "30", "180"]
+}
+
+test "the settings outlast a reload, and Try on leaves them alone" {
+  tab = open_with(samples.starter)
+  tab.click(role(:tab, "Cut"))
+  set(tab, "Face height", "120")
+  tab.click(role(:tab, "Brush"))
+  expect tab.is_disabled("Undo") and tab.is_visible("62 stripes, 10 forks")
+  tab.click(role(:tab, "Trot"))
+  tab.click("Try on Dizzy's stripes")
+  tab.reload()
+  tab.click(role(:tab, "Trot"))
+  tab.click("Cut it out")
+  expect amounts(tab) == ["120", "15", "150"] and saved_design(tab) == samples.whorl
+}
+
+test "Undo takes back a stroke, and not a setting" {
+  tab = open_with(upright())
+  stroke(tab, "200,300 300,400")
+  tab.click(role(:tab, "Cut"))
+  set(tab, "Seam allowance", "20")
+  tab.click(role(:tab, "Brush"))
+  tab.click("Undo")
+  tab.click(role(:tab, "Cut"))
+  expect amounts(tab) == ["150", "20", "150"] and saved_design(tab) == upright()
+}
+
+test "two tabs keep each other's settings" {
+  (first, second) = (open_cut(), open_cut())
+  set(first, "Face height", "120")
+  set(second, "Cloth width", "140")
+  expect amounts(first) == ["120", "15", "140"] and amounts(second) == amounts(first)
+}
