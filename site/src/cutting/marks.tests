@@ -7,7 +7,7 @@ import ./sewing { sewing_line_of }
 fn expect_marks_in_the_allowances(plan: Plan) {
   allowance = F64(plan.settings.allowance_mm)
   for placed in plan.pieces {
-    sewing = closed(sewing_line_of(placed.piece.part).map(place => placed.on_cloth(place)))
+    sewing = closed(placed.all_on_cloth(sewing_line_of(placed.piece.part)))
     cutting = plan.line(placed.line)
     marks = notches_of(placed, allowance) + labels_of(placed, allowance).map(label => label.tag())
     for number, mark in marks {

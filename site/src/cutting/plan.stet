@@ -32,6 +32,10 @@ pub fn Placed.on_cloth(self, place: Vector) -> Vector {
   @origin + xy(place.x * @scale.x, place.y * @scale.y)
 }
 
+pub fn Placed.all_on_cloth(self, line: [Vector]) -> List<Vector> {
+  line.map(place => @on_cloth(place))
+}
+
 pub data Plan { settings: Settings, bolt: Bolt, pieces: List<Placed>, bar_line: Int }
 
 // One of the bolt's lines, in millimeters.

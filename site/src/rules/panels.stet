@@ -102,6 +102,23 @@ pub fn stripes_near(line: [Point], coat: Coat) -> List<Int> {
   near
 }
 
+// The numbers of the stripes to print on the cloth between two opposite corners, each of them once.
+pub fn stripes_between(low: Point, high: Point, coat: Coat) -> List<Int> {
+  claim every number in result { 0 <= number < coat.stripes.size }
+  claim every later in 0..result.size {
+    every earlier in 0..later { result[earlier] < result[later] }
+  }
+
+  claim every number in 0..coat.stripes.size {
+    every point: Point {
+      is_between = low.x <= point.x <= high.x and low.y <= point.y <= high.y
+      if is_between and coat.stripes[number].covers(point) { result.has(number) }
+    }
+  }
+
+  stripes_near([low, high], coat)
+}
+
 spec fn Panel.is_crossed_by(self, stripe: Stripe) -> Bool {
   any at in 0..@edge.size { stripe.crosses(span_of(@edge, at)) }
 }
