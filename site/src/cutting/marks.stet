@@ -26,9 +26,13 @@ pub data Label { text: Text, center: Vector, along: Vector, height: F64 }
 // The type is monospaced, and the words are fitted to this whichever font is used.
 pub fn Label.text_width(self) -> F64 { F64(@text.size) * @font_size() * 0.6 }
 pub fn Label.font_size(self) -> F64 { @height * 0.95 }
-pub fn Label.degrees(self) -> F64 { @along.angle().to_degrees() }
 
-pub fn Label.baseline_middle(self) -> Vector { @center + @along.sideways() * (@height * 0.26) }
+// As SVG writes it. It only moves and turns the words, so they're never mirrored.
+pub fn Label.transform(self) -> Text {
+  baseline = @center + @along.sideways() * (@height * 0.26)
+  degrees = @along.angle().to_degrees()
+  "translate({baseline.x.to_fixed(2)} {baseline.y.to_fixed(2)}) rotate({degrees.to_fixed(2)})"
+}
 
 pub fn Label.tag(self) -> List<Vector> {
   (ahead, down) =

@@ -23,6 +23,7 @@ pub const all_pieces: List<Piece> =
   Part.all.flat_map(part => Side.all.map(side => Piece { part, side }))
 
 pub fn Piece.name(self) -> Text { "{@part.label}, {@side.name} side" }
+pub fn Piece.id(self) -> Text { "{@part.name}-{@side.name}" }
 
 // `line` is the position of its cutting line on the bolt. A negative scale flips it.
 pub data Placed { piece: Piece, line: Int, origin: Vector, scale: Vector }

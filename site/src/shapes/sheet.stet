@@ -29,7 +29,7 @@ fn group_for(piece: Piece) -> Text {
     """
 }
 
-fn path_of(outline: [Vector]) -> Text {
+pub fn path_of(outline: [Vector]) -> Text {
   corners = outline.map(corner => "{corner.x.to_fixed(1)},{corner.y.to_fixed(1)}")
   "M{corners.join(" ")}Z"
 }

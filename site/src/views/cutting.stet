@@ -1,22 +1,51 @@
 // The last step: both sides of the suit are laid out on cloth, at true size.
+import browser
+import icons { Icon }
 import widgets/toasts
+import ../cutting/cutout { cutouts_of }
+import ../cutting/printout { svg_of }
 import ../state/cutter
+import ../state/studio
 
 pub view Cutting() {
   <div class="workspace">
     <div class="mat"></div>
     <aside class="panel">
       <Measurements/>
-      <section role="status">
-        <dl class="figures">
-          <dt>"Suit's height"</dt>
-          <dd>"{cutter.chosen.suit_height_cm()} cm"</dd>
-          <dt>"Suit's length"</dt>
-          <dd>"{cutter.chosen.suit_length_cm()} cm"</dd>
-        </dl>
-      </section>
+      <Figures/>
+      <footer>
+        <button class="primary" disabled={cutter.outcome is not :laid_out(_)} on.click={save()}>
+          <Icon name={icons.download}/>"Save for printing"
+        </button>
+      </footer>
     </aside>
   </div>
+}
+
+fn save() {
+  :laid_out(plan) = cutter.outcome else return
+  svg = svg_of(plan, cutouts_of(plan, studio.coat))
+  Files.download(File([svg], "zebra-suit-cloth.svg", type: "image/svg+xml"))
+}
+
+view Figures() {
+  <section role="status">
+    <dl class="figures">
+      <dt>"Suit's height"</dt>
+      <dd>"{cutter.chosen.suit_height_cm()} cm"</dd>
+      <dt>"Suit's length"</dt>
+      <dd>"{cutter.chosen.suit_length_cm()} cm"</dd>
+      if cutter.outcome is :laid_out(plan) {
+        <dt>"Cloth to buy"</dt>
+        <dd>"{(F64(plan.length_mm()) / 1000.0).to_fixed(1)} m"</dd>
+      }
+    </dl>
+    if cutter.outcome is :too_wide(widest, cloth_cm) {
+      <p class="alert warning">
+        "The {widest.label.lower_ascii()} is too wide for this cloth. It needs cloth of {cloth_cm} cm."
+      </p>
+    }
+  </section>
 }
 
 view Measurements() {

@@ -1,4 +1,5 @@
 import test_tabs { BrowserTab, css, open_tab, role }
+import ../cutting/printout { paths_in }
 import ../helpers { open_with, saved_design, stroke, upright }
 import ../stripes/samples
 
@@ -78,4 +79,47 @@ test "two tabs keep each other's settings" {
   set(first, "Face height", "120")
   set(second, "Cloth width", "140")
   expect amounts(first) == ["120", "15", "140"] and amounts(second) == amounts(first)
+}
+
+fn saved_file(tab: BrowserTab) -> Text {
+  tab.click("Save for printing")
+  file = tab.downloads().last() else panic("there should be a download")
+  expect file.name == "zebra-suit-cloth.svg"
+  file.text()
+}
+
+test "the saved file is the cloth that the page says to buy" {
+  tab = open_cut()
+  meters = figures(tab)[2].strip_suffix(" m")?.to_float() else panic("that isn't a length")
+  length = (meters * 1000.0).round()
+  file = saved_file(tab)
+  expect length <= 9000.0
+  expect file.contains("width=\"1500mm\" height=\"{length}mm\" viewBox=\"0 0 1500 {length}\"")
+  expect not paths_in(file, "stripes").is_empty()
+
+  tab.reload()
+  tab.click(role(:tab, "Cut"))
+  expect saved_file(tab) == file
+}
+
+test "a piece that's too wide is named, and nothing can be saved until the cloth will do" {
+  tab = open_cut()
+  set(tab, "Face height", "165")
+  set(tab, "Seam allowance", "20")
+  set(tab, "Cloth width", "154")
+  expect tab.texts(css(".alert"))
+    == ["The rump is too wide for this cloth. It needs cloth of 155 cm."]
+  expect tab.is_disabled("Save for printing") and figures(tab) == ["250 cm", "330 cm"]
+
+  set(tab, "Cloth width", "155")
+  expect tab.count(css(".alert")) == 0 and figures(tab).size == 3
+  expect saved_file(tab).contains(`width="1550mm"`)
+}
+
+test "a blank suit can be saved" {
+  tab = open_tab("/")
+  tab.click("Blank suit")
+  tab.click(role(:tab, "Cut"))
+  file = saved_file(tab)
+  expect paths_in(file, "stripes").is_empty() and file.contains(">Rump, far side</text>")
 }

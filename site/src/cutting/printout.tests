@@ -1,0 +1,141 @@
+// These read the saved file back, and use nothing else of what went into it.
+import ../shapes/curves { Bounds, distance_to_line, heading_at, is_inside, length_of, points }
+import ../shapes/suit { Part }
+import ../shapes/vector { Vector, xy }
+import ../stripes/design { Design }
+import ../stripes/grow { coat_for }
+import ../stripes/samples
+import ./cutout { Inking, cutouts_of }
+import ./offset { closed }
+import ./plan { chosen, laid_out }
+import ./settings { Settings }
+
+fn file_for(design: Design, settings: Settings = Settings {}) -> Text {
+  plan = laid_out(settings)
+  svg_of(plan, cutouts_of(plan, coat_for(design)))
+}
+
+fn between(text: Str, before: Str, after: Str) -> Text {
+  (text.cut_text(before).1 else panic("there's no {before}")).cut_text(after).0
+}
+
+pub fn paths_in(markup: Str, class: Str) -> List<List<Vector>> {
+  data = between("{between(markup, "<path class=\"{class}\"", "/>")}", ` d="`, `"`)
+  data.split('Z').list().filter(path => not path.is_empty()).map(path => points(path[1..]))
+}
+
+data Printed {
+  sewing: List<Vector>,
+  cutting: List<Vector>,
+  bands: List<List<Vector>>,
+  tips: List<Vector>,
+}
+
+fn piece_in(file: Str, id: Str) -> Printed {
+  group = between(file, "<g class=\"piece\" id=\"{id}\">", `<g class="piece"`)
+  [sewing] = paths_in(group, "sewing-line") else panic("a piece has one sewing line")
+  [cutting] = paths_in(group, "cutting-line") else panic("a piece has one cutting line")
+
+  // The stripes are trimmed to the very line that's cut.
+  expect points(between(group, "<clipPath id=\"{id}-cut\"><path d=\"M", "Z")) == cutting
+  expect group.contains("<g clip-path=\"url(#{id}-cut)\">\n<path class=\"stripes\"")
+  tips = paths_in(group, "notches").map(notch => notch[0])
+  Printed { sewing, cutting, bands: paths_in(group, "stripes"), tips }
+}
+
+test "the file has ten pieces, one face hole and a bar of 100 mm" {
+  file = file_for(samples.starter, each(Settings {}, chosen(100, 10, 110)))
+  expect file.split_text(`class="piece"`).list().size == 11
+  expect file.split_text(`class="face-hole"`).list().size == 2
+  expect between(file, `class="face-hole"`, "/>").contains(` r="100.0"`)
+  expect (Bounds.around(paths_in(file, "bar")[0]).size().x - 100.0).abs() < 0.001
+  expect between(file, `<g id="ruler">`, "</g>").contains(">10 cm</text>")
+  expect not file.contains("scale(") and not file.contains("matrix(")
+}
+
+test "each far piece is the near one, mirrored" {
+  (file, part) = (file_for(samples.starter), each(Part.all))
+  (near, far) = (piece_in(file, "{part.name}-near"), piece_in(file, "{part.name}-far"))
+  (own, theirs) =
+    (near.cutting + near.bands.flat_map(it => it), far.cutting + far.bands.flat_map(it => it))
+  expect own.size == theirs.size and near.bands.size > 5
+
+  // If just one of them is upside down, the mirror runs across the cloth.
+  expect [xy(-1.0, 1.0), xy(1.0, -1.0)].any(flip => every at in 0..own.size {
+    offset = own[at] - own[0]
+    (theirs[at] - theirs[0]).distance_to(xy(offset.x * flip.x, offset.y * flip.y)) < 0.25
+  })
+}
+
+// The two places on the sewing line that the notches of its nth seam point at.
+fn Printed.notched(self, nth: Int) -> List<Vector> {
+  @tips[2 * nth..2 * nth + 2].map(
+    tip => @sewing.min_by(place => place.distance_to(tip)) else panic("it has a sewing line")
+  )
+}
+
+// Slides and turns the piece until two of its places are on two others.
+fn Printed.laid_on(self, from: [Vector], to: [Vector]) -> Printed {
+  turn = (to[1] - to[0]).angle() - (from[1] - from[0]).angle()
+  lines = ([@sewing, @cutting] + @bands).map(
+    line => line.map(place => to[0] + (place - from[0]).turned(turn))
+  )
+  Printed { sewing: lines[0], cutting: lines[1], bands: lines[2..], tips: [] }
+}
+
+fn Printed.stripes_across(self, seam: [Vector]) -> Int {
+  inking = Inking.of(@bands)
+  inked = seam.map(place => inking.has(place))
+  List.filled_by(seam.size, at => inked[at] and (at == 0 or not inked[at - 1])).count(it => it)
+}
+
+// A seam, as each of its parts and its place among that part's, with its length and its pairs.
+const seams: List<(Part, Int, Part, Int, F64, Int)> = [
+  (:hood, 0, :shoulders, 1, 90.0, 5),
+  (:shoulders, 0, :rump, 1, 64.0, 3),
+  (:shoulders, 2, :front_leg, 1, 116.0, 11),
+  (:front_leg, 0, :back_leg, 1, 56.0, 3),
+  (:rump, 0, :back_leg, 0, 111.0, 5),
+]
+
+test "with their notches together, two pieces meet along their seam and show the same stripes" {
+  (file, side) = (file_for(samples.starter), each("near", "far"))
+  (first, own_nth, second, their_nth, cm, pairs) = each(seams)
+  (own, loose) = (piece_in(file, "{first.name}-{side}"), piece_in(file, "{second.name}-{side}"))
+  theirs = loose.laid_on(loose.notched(their_nth), own.notched(own_nth))
+
+  // A sewing line starts at the end of a seam, so the stitches in common are one run or two.
+  is_shared = own.sewing.map(place => distance_to_line(place, closed(theirs.sewing)) < 0.3)
+  start = is_shared.find(false) else panic("there's more to a piece than one seam")
+  seam = List
+    .filled_by(own.sewing.size, at => (start + at) % own.sewing.size)
+    .filter(at => is_shared[at])
+    .map(at => own.sewing[at])
+  expect (length_of(seam) / 10.0).round() == cm
+  expect own.stripes_across(seam) == pairs and theirs.stripes_across(seam) == pairs
+
+  (own_ink, their_ink) = (Inking.of(own.bands), Inking.of(theirs.bands))
+  for at, stitch in seam {
+    for depth in [-14.0, -7.0, 0.0, 7.0, 14.0] {
+      place = stitch + heading_at(seam, at).sideways() * depth
+      expect is_inside(place, own.cutting) and is_inside(place, theirs.cutting)
+
+      // The file rounds to a tenth of a millimeter, which tells at a stripe's very edge.
+      expect own_ink.has(place) == their_ink.has(place)
+        or own.bands.any(band => distance_to_line(place, band) < 0.3)
+    }
+  }
+}
+
+fn without_stripes(file: Str) -> List<Text> {
+  file.lines()
+    .filter(line => not (line.contains(`"stripes"`) or line.contains(`"run-ons"`)))
+    .map(line => "{line}")
+}
+
+test "a blank suit has the same pieces and marks, and no ink" {
+  blank = file_for(Design {})
+  expect without_stripes(blank) == without_stripes(file_for(samples.starter))
+  expect blank.lines().count(line => line == `<path class="stripes" d=""/>`) == 10
+  expect not blank.contains("<circle cx")
+}
