@@ -139,16 +139,6 @@ body {
   align-items: center;
 }
 
-.setting {
-  grid-template-columns: minmax(0, 1fr) 7.5rem;
-  align-items: center;
-  gap: 0.2rem 0.75rem;
-}
-
-.setting small {
-  grid-column: 1 / -1;
-}
-
 .figures {
   display: grid;
   grid-template-columns: 1fr auto;
@@ -293,6 +283,92 @@ body {
   pointer-events: none;
 }
 
+/* The laid-out cloth. src/cutting/printout.stet has the same red, for the file. */
+.cloth {
+  --mark: #e0193c;
+
+  display: flex;
+  gap: 1rem;
+  box-sizing: border-box;
+  width: 100%;
+  height: var(--stage-height);
+  padding: 1rem;
+}
+
+#whole-cloth {
+  flex: none;
+  max-width: 40%;
+  height: 100%;
+}
+
+.close-up {
+  display: grid;
+  flex: 1;
+  grid-template: auto minmax(0, 1fr) / minmax(0, 1fr);
+  gap: 0.5rem;
+  min-width: 0;
+}
+
+.close-up select {
+  background-color: var(--card);
+}
+
+.cloth .blank {
+  fill: white;
+}
+
+.cloth text {
+  font-family: monospace;
+  font-weight: bold;
+  text-anchor: middle;
+  text-rendering: geometricPrecision;
+}
+
+.cutting-line,
+.face-hole,
+.sewing-line {
+  fill: none;
+  stroke: var(--mark);
+  stroke-width: 1.5;
+  stroke-linejoin: round;
+}
+
+.sewing-line {
+  stroke: #17a398;
+  stroke-dasharray: 8;
+}
+
+.notches {
+  fill: var(--mark);
+  stroke: white;
+  stroke-width: 0.4;
+}
+
+.piece {
+  cursor: pointer;
+}
+
+#close-up .face-hole {
+  stroke-width: 4;
+}
+
+.piece :is(.cutting-line, .face-hole) {
+  stroke-width: 1px;
+  vector-effect: non-scaling-stroke;
+}
+
+.piece.picked .cutting-line {
+  stroke: #ff6a1a;
+  stroke-width: 4px;
+}
+
+.no-cloth {
+  margin: 2rem;
+  color: #dcebe2;
+  font: italic 1.2rem var(--font-heading);
+  text-align: center;
+}
+
 /* The drill. */
 .drill {
   display: grid;
@@ -388,5 +464,30 @@ body {
   .workspace {
     grid-template-columns: minmax(0, 1fr);
     gap: 0.75rem;
+  }
+
+  .cloth {
+    gap: 0.6rem;
+    height: min(var(--stage-height), 100vw);
+    padding: 0.6rem;
+  }
+}
+
+/* All four steps stay in sight on a phone. */
+@media (width < 30rem) {
+  .masthead [role="tablist"] {
+    gap: 0;
+  }
+
+  .masthead [role="tab"] {
+    gap: 0.25rem;
+    justify-content: center;
+    padding-inline: 0.3rem;
+    font-size: 0.875rem;
+  }
+
+  .numeral {
+    width: 1.2rem;
+    height: 1.2rem;
   }
 }

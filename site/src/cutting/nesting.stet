@@ -53,7 +53,8 @@ fn profile_of(shape: [Corner], number: Int, is_upside_down: Bool, width: Int) ->
   var tops = List.filled(count, box.bottom), bottoms = List.filled(count, box.top)
   for at in 0..shape.size {
     side = side_of(shape, at)
-    for column in (side.left - box.left) / column_width..=(side.right - box.left + gap) / column_width {
+    for column in (side.left - box.left) / column_width
+        ..=(side.right - box.left + gap) / column_width {
       tops[column] = min(tops[column], side.top)
       bottoms[column] = max(bottoms[column], side.bottom + gap)
     }
@@ -89,7 +90,9 @@ fn best_next(nests: [Nest], profiles: [Profile]) -> List<Nest> {
     shapes = (nest.moves + [profile.first_move]).map(move => move.shape).sorted()
     edit count = alike.get_or_insert(shapes, 0)
     count += 1
-    if count <= most_alike { kept.push(nest.with_one_more(profile, trial.column, trial.down)) }
+    if count <= most_alike {
+      kept.push(nest.with_one_more(profile, trial.column, trial.down))
+    }
   }
 
   kept

@@ -5,8 +5,8 @@ import ./marks { Label }
 import ./plan { Plan }
 import ./ruler { Ruler }
 
-// It shows over both black and white.
-pub const mark_color = "#e0193c"
+// It shows over both black and white. style.css has the same color.
+const mark_color = "#e0193c"
 
 pub fn svg_of(plan: Plan, cutouts: [Cutout]) -> Text {
   (width, length, ruler) = (plan.width_mm(), plan.length_mm(), Ruler.of(plan))

@@ -10,6 +10,11 @@ pub fn Ruler.of(plan: Plan) -> Ruler {
   corner = Bounds.around(plan.line(plan.bar_line)).low
   Ruler {
     bar: [xy(10.0, 20.0), xy(110.0, 20.0), xy(110.0, 26.0), xy(10.0, 26.0)].map(at => corner + at),
-    label: Label { text: "10 cm", center: corner + xy(60.0, 10.0), along: xy(1.0, 0.0), height: 14.0 },
+    label: Label {
+      text: "10 cm",
+      center: corner + xy(60.0, 10.0),
+      along: xy(1.0, 0.0),
+      height: 14.0,
+    },
   }
 }

@@ -6,14 +6,24 @@ import ../cutting/cutout { cutouts_of }
 import ../cutting/printout { svg_of }
 import ../state/cutter
 import ../state/studio
+import ./cloth { Cloth }
 
 pub view Cutting() {
   <div class="workspace">
-    <div class="mat"></div>
+    <div class="mat">
+      if cutter.outcome is :laid_out(plan) {
+        <Cloth plan={plan}/>
+      } else {
+        <p class="no-cloth">"Nothing can be laid out until every piece fits across the cloth."</p>
+      }
+    </div>
     <aside class="panel">
       <Measurements/>
       <Figures/>
       <footer>
+        <p class="hint">
+          "Print at full size, and check the 10 cm bar. Cut on the red lines, and match the letters and notches. The dashed sewing line isn't printed."
+        </p>
         <button class="primary" disabled={cutter.outcome is not :laid_out(_)} on.click={save()}>
           <Icon name={icons.download}/>"Save for printing"
         </button>
@@ -109,7 +119,7 @@ view Setting(
         value={amount}
         on.change={choose(value)}
       />
-      {unit}
+      <span>{unit}</span>
     </span>
     <small>"{low} to {high} {unit}{hint}"</small>
   </label>

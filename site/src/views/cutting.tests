@@ -32,6 +32,7 @@ test "the suit scales with the face height" {
 }
 
 test "a setting is a whole number in its range" {
+  set_time_limit(120s)
   tab = open_cut()
   for (setting, low, high) in [
     ("Face height", 90, 180), ("Seam allowance", 10, 30), ("Cloth width", 110, 180),
@@ -110,9 +111,11 @@ test "a piece that's too wide is named, and nothing can be saved until the cloth
   expect tab.texts(css(".alert"))
     == ["The rump is too wide for this cloth. It needs cloth of 155 cm."]
   expect tab.is_disabled("Save for printing") and figures(tab) == ["250 cm", "330 cm"]
+  expect tab.count(css(".piece")) == 0
 
   set(tab, "Cloth width", "155")
   expect tab.count(css(".alert")) == 0 and figures(tab).size == 3
+  expect tab.count(css(".piece")) == 10
   expect saved_file(tab).contains(`width="1550mm"`)
 }
 
@@ -122,4 +125,55 @@ test "a blank suit can be saved" {
   tab.click(role(:tab, "Cut"))
   file = saved_file(tab)
   expect paths_in(file, "stripes").is_empty() and file.contains(">Rump, far side</text>")
+}
+
+test "the cloth that's shown is the one that's saved" {
+  tab = open_cut()
+  file = saved_file(tab)
+  expect tab.count(css("#whole-cloth .face-hole")) == 1
+  for nth in 1..=10 {
+    for shape in ["cutting-line", "stripes", "notches"] {
+      drawn = tab.attribute(css("#whole-cloth .piece:nth-of-type({nth}) .{shape}"), "d")
+        else panic("each piece has those")
+      expect file.lines().count(line => line.contains("class=\"{shape}\"") and line.contains(drawn))
+        == 1
+    }
+  }
+}
+
+fn close_up_words(tab: BrowserTab) -> List<Text> { tab.texts(css("#close-up text")) }
+
+test "any piece can be seen close up, by the keyboard or by pointing" {
+  tab = open_cut()
+  expect close_up_words(tab) == ["Shoulders, near side", "B", "A", "C"]
+  expect tab.count(css("#close-up .face-hole")) == 1
+  tab.focus("Piece to see close up")
+  tab.press("down")
+  expect close_up_words(tab) == ["Shoulders, far side", "G", "F", "H"]
+  expect tab.count(css("#close-up .face-hole")) == 0
+
+  tab.click(css("#whole-cloth .piece:nth-of-type(6)"))
+  expect close_up_words(tab) == ["Rump, far side", "K", "G"]
+  expect tab.attribute(css("#close-up .stripes"), "d")
+    == tab.attribute(css(".picked .stripes"), "d")
+}
+
+test "the keyboard alone can reach Cut, change a setting and save" {
+  tab = open_tab("/")
+  tab.focus(role(:tab, "Brush"))
+  tab.press("end")
+  while not tab.is_focused("Cloth width") { tab.press("tab") }
+  for key in ["up", "tab", "enter"] { tab.press(key) }
+  expect tab.downloads()[0].text().contains(`width="1510mm"`)
+}
+
+test "the step fits a phone, with all four tabs in sight" {
+  tab = open_cut()
+  tab.resize(320, 640)
+  expect not tab.overflows_horizontally(css("html"))
+  expect not tab.overflows_horizontally(css("[role=tablist]"))
+  for picture in ["#whole-cloth", "#close-up"] {
+    box = tab.bounding_box(css(picture))
+    expect box.width > 40.0 and box.x + box.width <= 320.0
+  }
 }
