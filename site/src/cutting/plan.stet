@@ -37,7 +37,17 @@ pub fn Placed.all_on_cloth(self, line: [Vector]) -> List<Vector> {
   line.map(place => @on_cloth(place))
 }
 
-pub data Plan { settings: Settings, bolt: Bolt, pieces: List<Placed>, bar_line: Int }
+pub type Plan {
+  pub readonly settings: Settings,
+  pub readonly bolt: Bolt,
+  pub readonly pieces: List<Placed>,
+  pub readonly bar_line: Int,
+}
+  // Each piece has one of the bolt's lines to itself, so what the bolt keeps apart is the pieces.
+  claim every placed in @pieces { 0 <= placed.line < @bolt.lines.size }
+  claim every later in 0..@pieces.size {
+    every earlier in 0..later { @pieces[earlier].line < @pieces[later].line }
+  }
 
 // One of the bolt's lines, in millimeters.
 pub fn Plan.line(self, number: Int) -> List<Vector> { @bolt.lines[number].map(in_mm) }
@@ -69,6 +79,8 @@ fn lay_out(shapes: [List<Corner>], settings: Settings) -> Plan {
   moves = moves_for(shapes, cloth.width)
   for line, move in moves {
     shape = shapes[move.shape]
+
+    // allow(slow-guard): it checks the search's answer, once for each shape.
     down = cloth.lay(if move.is_upside_down { upside_down(shape) } else { shape }, move.across)
     piece = all_pieces.get(move.shape) else continue
     scale = xy(if piece.side == :far { -1.0 } else { 1.0 }, 1.0)

@@ -25,7 +25,12 @@ pub view Cloth(plan: Plan) {
     >
       <rect width={plan.width_mm()} height={plan.length_mm()} fill="white"/>
       for number, cutout in @cutouts key number {
-        <g class="piece" role="presentation" class.picked={number == @picked} on.click={@picked = number}>
+        <g
+          class="piece"
+          role="presentation"
+          class.picked={number == @picked}
+          on.click={@picked = number}
+        >
           <Printed cutout={cutout} id={number}/>
         </g>
       }
