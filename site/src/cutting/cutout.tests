@@ -71,7 +71,7 @@ test "so do the quagga's legs, where the marks run off the suit" {
   expect_plain_marks_bare(samples.quagga, laid_out(chosen(90, 30, 150)))
 }
 
-fn broad_doodle(seed: u32) -> Design {
+pub fn broad_doodle(seed: u32) -> Design {
   var rng = random.new(seed)
   var design = doodle(edit rng, seed)
   all_round =

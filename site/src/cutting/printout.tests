@@ -5,7 +5,7 @@ import ../shapes/vector { Vector, xy }
 import ../stripes/design { Design }
 import ../stripes/grow { coat_for }
 import ../stripes/samples
-import ./cutout { Inking, cutouts_of }
+import ./cutout { Inking, broad_doodle, cutouts_of }
 import ./offset { closed }
 import ./plan { chosen, laid_out }
 import ./settings { Settings }
@@ -138,4 +138,24 @@ test "a blank suit has the same pieces and marks, and no ink" {
   expect without_stripes(blank) == without_stripes(file_for(samples.starter))
   expect blank.lines().count(line => line == `<path class="stripes" d=""/>`) == 10
   expect not blank.contains("<circle cx")
+}
+
+test "a stripe's run-on is printed only beyond the suit's outline" {
+  (file, id) = (file_for(broad_doodle(1)), "back_leg-{each("near", "far")}")
+  piece = piece_in(file, id)
+  window = between(file, "<clipPath id=\"{id}-beyond\"><path clip-rule=\"evenodd\" d=\"M", `Z"`)
+  [cutting, outline] = window.split_text("ZM").list().map(path => points(path))
+    else panic("it's what is between two lines")
+  expect cutting == piece.cutting
+  expect piece.sewing.all(
+    place => is_inside(place, outline) or distance_to_line(place, outline) < 0.2
+  )
+
+  ends = between(file, "clip-path=\"url(#{id}-beyond)\">", "</g>").split_text("<circle").list()[1..]
+  expect ends.size > 3
+  for end in ends {
+    center = points("{between(end, `cx="`, `"`)},{between(end, `cy="`, `"`)}")[0]
+    expect not is_inside(center, outline)
+    expect piece.bands.any(band => distance_to_line(center, closed(band)) < 0.2)
+  }
 }
