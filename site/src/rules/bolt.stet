@@ -1,6 +1,6 @@
 // A bolt of cloth, with cutting lines laid on it. Lengths here are whole tenths of a millimeter,
 // with x across the cloth and y along it.
-import ./geometry { Shares, a_blend_is_between }
+import ./geometry { Shares }
 
 pub const per_mm = 10
 pub const per_cm = 100
@@ -214,11 +214,6 @@ proof fn a_side_is_in_its_box(line: [Corner], at: Int, part: Size, whole: Size) 
   spec box = side_of(line, at)
   claim whole * box.left <= along(line, at, part, whole).0 <= whole * box.right
   claim whole * box.top <= along(line, at, part, whole).1 <= whole * box.bottom
-
-  spec next = if at + 1 < line.size { at + 1 } else { 0 }
-  prove (at + 1) % line.size == next
-  a_blend_is_between(line[at].x, line[next].x, part, whole)
-  a_blend_is_between(line[at].y, line[next].y, part, whole)
 }
 
 // Every corner is on the cloth that's bought, a centimeter or more from all four of its edges.

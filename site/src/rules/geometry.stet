@@ -109,7 +109,7 @@ proof fn a_common_point_splits(a: Segment, b: Segment, first: Size, second: Size
   a_blend_is_between(a.side_of(b.from), a.side_of(b.to), second, whole)
 }
 
-pub proof fn a_blend_is_between(from: Int, to: Int, part: Size, whole: Size) {
+proof fn a_blend_is_between(from: Int, to: Int, part: Size, whole: Size) {
   require part <= whole
   claim whole * min(from, to) <= (whole - part) * from + part * to <= whole * max(from, to)
 }
