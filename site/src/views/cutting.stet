@@ -3,15 +3,18 @@ import browser
 import icons { Icon }
 import widgets/toasts
 import ../cutting/cutout { cutouts_of }
+import ../cutting/plan { Outcome, Plan, plan_for }
 import ../cutting/printout { svg_of }
 import ../state/cutter
 import ../state/studio
 import ./cloth { Cloth }
 
 pub view Cutting() {
+  live outcome = plan_for(cutter.chosen)
+
   <div class="workspace">
     <div class="mat">
-      if cutter.outcome is :laid_out(plan) {
+      if @outcome is :laid_out(plan) {
         <Cloth plan={plan}/>
       } else {
         <p class="no-cloth">"Nothing can be laid out until every piece fits across the cloth."</p>
@@ -19,12 +22,16 @@ pub view Cutting() {
     </div>
     <aside class="panel">
       <Measurements/>
-      <Figures/>
+      <Figures outcome={@outcome}/>
       <footer>
         <p class="hint">
           "Print at full size, and check the 10 cm bar. Cut on the red lines, and match the letters and notches. The dashed sewing line isn't printed."
         </p>
-        <button class="primary" disabled={cutter.outcome is not :laid_out(_)} on.click={save()}>
+        <button
+          class="primary"
+          disabled={@outcome is not :laid_out(_)}
+          on.click={if @outcome is :laid_out(plan) { save(plan) }}
+        >
           <Icon name={icons.download}/>"Save for printing"
         </button>
       </footer>
@@ -32,25 +39,24 @@ pub view Cutting() {
   </div>
 }
 
-fn save() {
-  :laid_out(plan) = cutter.outcome else return
+fn save(plan: Plan) {
   svg = svg_of(plan, cutouts_of(plan, studio.coat))
   Files.download(File([svg], "zebra-suit-cloth.svg", type: "image/svg+xml"))
 }
 
-view Figures() {
+view Figures(outcome: Outcome) {
   <section role="status">
     <dl class="figures">
       <dt>"Suit's height"</dt>
       <dd>"{cutter.chosen.suit_height_cm()} cm"</dd>
       <dt>"Suit's length"</dt>
       <dd>"{cutter.chosen.suit_length_cm()} cm"</dd>
-      if cutter.outcome is :laid_out(plan) {
+      if outcome is :laid_out(plan) {
         <dt>"Cloth to buy"</dt>
         <dd>"{(F64(plan.length_mm()) / 1000.0).to_fixed(1)} m"</dd>
       }
     </dl>
-    if cutter.outcome is :too_wide(widest, cloth_cm) {
+    if outcome is :too_wide(widest, cloth_cm) {
       <p class="alert warning">
         "The {widest.label.lower_ascii()} is too wide for this cloth. It needs cloth of {cloth_cm} cm."
       </p>

@@ -177,3 +177,9 @@ test "the step fits a phone, with all four tabs in sight" {
     expect box.width > 40.0 and box.x + box.width <= 320.0
   }
 }
+
+test "a setting that was just typed is in the file that's saved" {
+  tab = open_cut()
+  tab.type("Cloth width", "160")
+  expect saved_file(tab).contains(`width="1600mm"`)
+}
