@@ -5,7 +5,7 @@ The zoo's escape drill is today, and you're the zebra. Brush a few lines over a 
 1. **Brush.** Drag *Direction* lines the way the stripes should run, and paint where they should be *Broad*, *Fine* or *Plain*. *Erase* takes one mark off, and *Blank suit* takes them all. Press `?` for the keys, which can also draw.
 2. **Seams.** The suit comes apart into five pieces, with a thread from each stripe to its partner. Point at a stripe, or slide *Follow a pair*, to color it on both sides. You can save the pattern as SVG.
 3. **Trot.** Trot past real zebras, which wear earlier designs. Those that find your stripes at least half like their own follow you. When the trot ends, a new zebra wears your design. *Try on* puts a zebra's design on the suit, and first gives yours to a new zebra if none wears it.
-4. **Cut.** Give your *Face height*, *Seam allowance* and *Cloth width*, and all ten pieces are laid out on cloth at true size. *Save for printing* gives one SVG, in millimeters, for a fabric printer.
+4. **Cut.** Give your *Face height*, *Seam allowance* and *Cloth width*, and all ten pieces are laid out on cloth at true size. Choose a piece to see it close up. *Save for printing* gives one SVG, in millimeters, for a fabric printer.
 
 Your design, the herd and Cut's settings are kept in the browser. The settings aren't part of a design, so Undo, *Try on* and the herd ignore them. The herd begins with four zebras, and its newest six watch each drill.
 
@@ -21,6 +21,8 @@ It's written in Stet, whose pages are experimental. It has only been tried in Ch
 - **A small patch may stay bare.** A stripe is left out if it would be a speck, or would end at a seam. So fine stripes can leave a gap of about two and a half spacings beside a seam, and an island some 30 pixels wide among plain marks may get none.
 - **Undo doesn't outlast a reload.** *Blank suit* and then a reload loses a design that no zebra wears.
 - **Saving may not outlast a crash.** A browser that's killed can lose its latest changes, and a save that can't be read gives way to the starter without a word.
+- **The nest is good, but not the shortest that there is.** The first settings take 7.4 m.
+- **The printer has to honor SVG's clipping paths,** which trim the stripes to each cutting line. The file has only been drawn in Chromium, and never printed.
 
 ## The rules
 
@@ -63,6 +65,13 @@ For the Seams step, which `Layout.of` makes:
 - There are no extra pairs. Each is one whole visit of its stripe to the seam, by the rule of four stitches, and none is counted twice.
 - A thread is tied at a stitch that its stripe is drawn on, or where its middle crosses, and that stripe is printed once on each of the two pieces.
 
+For the Cut step, whose cutting lines are laid on a `Bolt`:
+
+- Every cutting line that's laid is on cloth of the width that you chose and the length that you're told to buy, at least 1 cm from all four edges. That length is a multiple of 10 cm, and 10 cm less wouldn't hold that layout. A search proposes each piece's place across the cloth, which is checked on every call.
+- No two pieces' cutting lines cross or come within 1 cm, and neither is inside the other.
+- The cloth that's named for a piece is the narrowest that leaves 1 cm on each side of it.
+- The stripes that are picked for a box of cloth include each one that has a dab on it, and none twice. Finding a piece's box, and putting those stripes on the piece, are only tested.
+
 It's also proved that a design is welcomed into the herd just when it isn't blank and no zebra wears it already, and that the other zebras are left as they were. The proofs say nothing of a call that panics.
 
 ## What's only tested
@@ -74,6 +83,9 @@ It's also proved that a design is welcomed into the herd just when it isn't blan
 - That the shapes that are drawn keep the rules as the dabs do.
 - Working out whether a stripe is drawn on a stitch, and where two lines cross. The claims about threads share those helpers with the code.
 - That no pair is missed where only a stripe's edge lies on a seam. The threads are compared with the drawn shapes, for bold and thin doodles and for single stripes of any width and angle.
+- That all ten pieces are laid out whenever the widest fits, and their sizes. That a cutting line is one allowance outside its sewing line, to a tenth of a millimeter before it's rounded, and that the marks lie between the two.
+- That a piece shows the coat on both sides of its sewing line, runs its stripes on past the outline, and leaves plain marks bare. In an allowance there's no ink but the coat's own bands and the dabs at their ends, so that rests on the coat's rules.
+- That the saved cloth is what was laid out. The tests read the file back, mirror the far pieces, and lay each seam's two pieces together by their notches.
 - How alike two coats are, the trot, saving, Undo and the rest of the page. The page tests read stripes back from the canvases.
 
 The proofs are about the flat cloth. A trotting animal's stripes are drawn with half the detail and bend with its body. It's tested that no pose folds or tears the cloth, and that those stripes keep out of plain marks and touch only their hosts and forks.
@@ -87,8 +99,9 @@ It's all in site/src.
 | rules/ | The rules and their proofs, in whole numbers. Start with promises.stet and stripe.stet |
 | stripes/ | A design, the blend of its directions, and the tracer, which follows Jobard and Lefer's evenly spaced streamlines |
 | shapes/ | The sewing pattern, the outlines of stripes, where they meet the seams, and the poses |
+| cutting/ | The settings, each piece's lines and marks, the search for a nest, and the file for printing. Start with plan.stet |
 | drill/ | The herd, its verdicts, and who is where during the trot |
 | art/ | Drawing on a canvas |
 | state/, views/ | The page |
 
-It uses Stet's look, icons, tabs, toasts, dialog, shortcuts and undo. It leaves extra/zoomable, since a drag on the suit has to brush and not pan, and tooltips, since each tool shows its name and a hint, which a finger can see too.
+It uses Stet's look, icons, tabs, toasts, dialog, shortcuts and undo, and extra/zoomable for a piece's close-up. It leaves that out of Brush, since a drag on the suit has to brush and not pan, and it leaves tooltips, since each tool shows its name and a hint, which a finger can see too.
