@@ -2,7 +2,7 @@
 
 The zoo's escape drill is today, and you're the zebra. Brush a few lines over a baggy suit, and a whole coat of stripes grows from them, forking and tapering to stay evenly spaced.
 
-1. **Brush.** Drag *Direction* lines the way the stripes should run, and paint where they should be *Broad*, *Fine* or *Plain*. *Erase* takes one mark off, and *Blank suit* takes them all. Press `?` for the keys, which can also draw.
+1. **Brush.** Drag *Direction* lines the way the stripes should run, and paint where they should be *Broad*, *Fine* or *Plain*. *Erase* takes one mark off, and *Blank suit* takes them all. Press `?` for the keys, which can also draw. Your first line gets a stripe at its middle, and with *A stripe on each line* turned on, so do the others.
 2. **Seams.** The suit comes apart into five pieces, with a thread from each stripe to its partner. Point at a stripe, or slide *Follow a pair*, to color it on both sides. You can save the pattern as SVG.
 3. **Trot.** Trot past real zebras, which wear earlier designs. Those that find your stripes at least half like their own follow you. When the trot ends, a new zebra wears your design. *Try on* puts a zebra's design on the suit, and first gives yours to a new zebra if none wears it.
 4. **Cut.** Give your *Face height*, *Seam allowance* and *Cloth width*, and all ten pieces are laid out on cloth at true size. Choose a piece to see it close up. *Save for printing* gives one SVG, in millimeters, for a fabric printer.
@@ -31,6 +31,13 @@ It's written in Stet, whose pages are experimental. It has only been tried in Ch
 - **A new stripe starts only where the gap exceeds the local spacing.** Both are measured from the middles of stripes. A switch on the page shows each start, with a ring of that size.
 - **Every stripe that reaches a seam has exactly one partner on the other side.** No stripe ends or forks at a seam. The seams are the five between the pieces. The suit's far side is the mirror image of the near one, so along the outline a stripe meets its own reflection.
 - **A stripe has one thread, and counts as one pair, each time that it meets a seam,** however thin it is. It meets a seam wherever its middle crosses, or its ink lies on a stitch. The stitches are 2 pixels apart, with a last one at the outline, so ink that only grazes the seam between two of them doesn't count. Ink that stays on the seam, or leaves it and is back within four stitches, is still the same pair.
+
+With *A stripe on each line*:
+
+- **A stripe starts at the middle of each Direction line.** Those stripes are grown first, in the order that you drew their lines, and the rest fill in around them. They follow the blended directions, the marks and the sliders as any other does, so they needn't hug your line.
+- **The rules above come first.** A line starts no stripe if its middle is within the local spacing of an earlier line's stripe, in or right beside a plain mark, or off the suit. Nor does it if its stripe would be a speck, or couldn't get clear of a seam. The later lines still get theirs.
+- **The switch is part of the design.** Turning it is one step to undo. It outlasts a reload, a zebra wears it, and *Try on* brings it back. *Blank suit* leaves it as it is.
+- **While it's off, a design has just the stripes that it had before there was a switch.** It's off at a first visit, for the first four zebras, and in whatever was saved before.
 
 On the cloth:
 
