@@ -1,4 +1,6 @@
+import codec
 import random
+import sha256
 import ../shapes/bands { band_around }
 import ../shapes/curves { distance_to_line, is_inside, resampled }
 import ../shapes/suit
@@ -326,4 +328,30 @@ test "no stripe crosses itself" (seed: u32) {
 test "a fork doesn't cut across its own stripe" {
   var rng = random.new(103)
   expect not coat_for(doodle(edit rng, 103)).stripes.any(crosses_itself)
+}
+
+fn fingerprint(design: Design) -> Text {
+  var text = ""
+  for stripe in coat_for(design).stripes {
+    text.add("\n{stripe.seed}:")
+    for dab in stripe.dabs {
+      text.add(" {dab.ink.center.x},{dab.ink.center.y},{dab.ink.radius},{dab.host else -1}")
+    }
+  }
+
+  codec.hex(sha256.sha256(text)[..6])
+}
+
+// Someone may have had these printed, so not one dab may move. The fingerprints were taken before
+// there was a switch for a stripe on each line.
+test "designs keep the very stripes that they've had" {
+  set_time_limit(120s)
+  expect sample_designs.map(fingerprint)
+    == ["b4aea287b814", "2c73e95f477b", "6443d40f91e3", "d9de764ad80e", "9432d2bc55fa"]
+  for at, known in [
+    "e7d0343cc236", "95ef9a072c2c", "b9096a54e5f1", "b151d30506a4", "33eb14fb23d3", "54e0293b9457",
+  ] {
+    var rng = random.new(u32(at + 1))
+    expect fingerprint(doodle(edit rng, u32(at + 1))) == known
+  }
 }

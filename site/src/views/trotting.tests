@@ -4,6 +4,7 @@ import ../drill/herd { Herd }
 import ../helpers { open_with, saved_design, upright }
 import ../shapes/vector { Vector, xy }
 import ../stripes/design { Design, Style, mark }
+import ../stripes/samples
 
 with test_tabs
 
@@ -265,4 +266,24 @@ test "each zebra has its say as the keeper comes by" {
     wait(2s)
     expect tab.texts(css(".report .sr-only")) == [remark]
   }
+}
+
+// The page saved these before it had a switch for a stripe on each line.
+const old_design: [u8] = embed "../old_saves/design.json"
+const old_herd: [u8] = embed "../old_saves/herd.json"
+
+test "a design and a herd that an earlier page saved still open, whole" {
+  set_time_limit(120s)
+  tab = open_herd([])
+  tab.store(:local, "design", old_design.utf8_lossy())
+  tab.store(:local, "herd", old_herd.utf8_lossy())
+  tab.reload()
+  expect tab.is_visible("80 stripes, 7 forks")
+
+  run_drill(tab)
+  expect tab.texts(css(".shelf h3")) == ["Humbug", "Barcode", "Half-done", "Dizzy", "Domino"]
+  tab.click("Try on Domino's stripes")
+  expect tab.is_visible("62 stripes, 10 forks")
+  expect saved_herd(tab)
+    == [samples.plains, samples.grevys, samples.quagga, samples.whorl, samples.starter]
 }
