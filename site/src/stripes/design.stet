@@ -27,6 +27,9 @@ pub Mark is Json
 
 pub fn Mark.line(self) -> List<Vector> { @spots.map(spot => xy(F64(spot.x), F64(spot.y))) }
 
+// The middle one of its spots. Measuring along the line would move the stripes of saved designs.
+pub fn Mark.middle(self) -> Vector? { @line().get(@spots.size / 2) }
+
 // The same line, in the rules' tenths of a pixel.
 pub fn Mark.points(self) -> List<Point> {
   @spots.map(spot => Point { x: spot.x * 10, y: spot.y * 10 })
@@ -43,6 +46,7 @@ pub data Style {
   forking: Percent = 80,  // The chance that a crowded stripe joins its neighbor, and doesn't taper.
   waviness: Percent = 35,
   seed: u32 = 1,
+  stripes_each_line: Bool = false,  // If not, only the first direction line starts a stripe.
 }
 
 pub Style is Json

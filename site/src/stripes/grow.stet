@@ -47,10 +47,12 @@ pub fn coat_for(design: Design) -> Coat {
   coat
 }
 
-// The first stripe starts in the middle of the first direction line, so that adding another line
-// disturbs as little as it can.
+// Unless the style asks for a stripe on each direction line, only the first line starts one, so
+// that adding another disturbs as little as it can.
 fn proposals(design: Design, guide: Guide) -> List<Stripe> {
-  first_line = design.marks_of(:direction).first()?.line() else return []
-  middle = first_line.get(first_line.size / 2) else return []
-  inking.ink(tracer.trace(guide, middle), guide)
+  var lines = design.marks_of(:direction)
+  if not design.style.stripes_each_line { lines.truncate(1) }
+  middles = lines.filter_map(line => line.middle())
+  if middles.is_empty() { return [] }
+  inking.ink(tracer.trace(guide, middles), guide)
 }

@@ -25,19 +25,34 @@ const plain_margin = 5.0
 // One half of a line, in order from beside its seed.
 data Arm { points: List<Vector>, end: End }
 
-pub fn trace(guide: Guide, first_seed: Vector) -> Sketch {
+// The first seeds are tried in turn, before any line is started beside another.
+pub fn trace(guide: Guide, first_seeds: [Vector]) -> Sketch {
   var sketch = Sketch()
-  spread_from(edit sketch, guide, first_seed)
+  for seed in first_seeds {
+    try_seed(edit sketch, guide, seed)
+
+    // In a ring or a spiral, the first arm can come round and shut the other in. So if there's
+    // still no line here, try a shorter arm. Doing that for every style would change saved designs.
+    if guide.style.stripes_each_line {
+      try_seed(edit sketch, guide, seed, stops_halfway_round: true)
+    }
+  }
+
+  spread_from(edit sketch, guide, 0)
 
   // Plain areas can cut a part of the cloth off, so look everywhere for gaps that are still open.
-  for place in corners() { spread_from(edit sketch, guide, place) }
+  for place in corners() {
+    next = sketch.lines.size
+    try_seed(edit sketch, guide, place)
+    spread_from(edit sketch, guide, next)
+  }
+
   sketch
 }
 
-// Starts a line here, then others beside it, and so on until no gap is left next to any of them.
-fn spread_from(edit sketch: Sketch, guide: Guide, seed: Vector) {
-  var next = sketch.lines.size
-  try_seed(edit sketch, guide, seed)
+// Starts lines beside this one and each later one, until no gap is left next to any of them.
+fn spread_from(edit sketch: Sketch, guide: Guide, first_line: Int) {
+  var next = first_line
   while next < sketch.lines.size {
     for place in seeds_beside(sketch.lines[next], guide) { try_seed(edit sketch, guide, place) }
     next += 1
@@ -58,10 +73,10 @@ fn seeds_beside(line: Line, guide: Guide) -> List<Vector> {
   seeds
 }
 
-fn try_seed(edit sketch: Sketch, guide: Guide, place: Vector) {
+fn try_seed(edit sketch: Sketch, guide: Guide, place: Vector, stops_halfway_round: Bool = false) {
   seed = place.snapped()
   if not is_open(sketch, guide, seed) { return }
-  if line_from(sketch, guide, seed) is some(line) { sketch.add(line) }
+  if line_from(sketch, guide, seed, stops_halfway_round) is some(line) { sketch.add(line) }
 }
 
 fn is_open(sketch: Sketch, guide: Guide, seed: Vector) -> Bool {
@@ -73,10 +88,11 @@ fn is_open(sketch: Sketch, guide: Guide, seed: Vector) -> Bool {
 }
 
 // It's none if the line would only be a speck.
-fn line_from(sketch: Sketch, guide: Guide, seed: Vector) -> Line? {
+fn line_from(sketch: Sketch, guide: Guide, seed: Vector, stops_halfway_round: Bool) -> Line? {
   heading = guide.flow.heading(seed)
   first_arm = left_open(grow(sketch, guide, seed, heading, []), seed - heading * step, guide)
-  forward = try kept_off_seams(first_arm)
+  forward =
+    try kept_off_seams(if stops_halfway_round { halfway_round(first_arm, seed) } else { first_arm })
   backward = try kept_off_seams(grow(sketch, guide, seed, heading * -1.0, forward.points))
   points = backward.points.reversed() + [seed] + forward.points
   if F64(points.size) * step < guide.spacing(seed) * 1.3 { return none }
@@ -160,6 +176,17 @@ fn left_open(take arm: Arm, first_step: Vector, guide: Guide) -> Arm {
   // The other arm may turn a little, so this has a pixel to spare.
   limit = guide.spacing(first_step) * crowding + 1.0
   while comes_round_to_itself(first_step, [], arm.points, limit) { _ = arm.points.pop() }
+
+  arm
+}
+
+// The part of an arm that leads away from its seed, before it starts to come back.
+fn halfway_round(take arm: Arm, seed: Vector) -> Arm {
+  for at in 1..arm.points.size {
+    if arm.points[at].distance_to(seed) < arm.points[at - 1].distance_to(seed) {
+      return Arm { points: arm.points[..at], end: :tip }
+    }
+  }
 
   arm
 }
