@@ -6,6 +6,7 @@ import ./shapes/vector { Vector, xy }
 import ./stripes/design { Design, Style, mark }
 
 pub const suit = css("#suit")
+pub const each_line_switch = "A stripe on each line"
 
 // Upright stripes, 30.8 apart, with one through the middle of x = 400.
 pub fn upright() -> Design {
@@ -16,10 +17,15 @@ pub fn upright() -> Design {
 }
 
 // Motion is reduced, so that stripes appear at once.
-pub fn open_with(design: Design) -> BrowserTab {
+pub fn first_visit() -> BrowserTab {
   tab = open_blank_tab()
   tab.set_reduced_motion(true)
   tab.visit("/")
+  tab
+}
+
+pub fn open_with(design: Design) -> BrowserTab {
+  tab = first_visit()
   tab.store(:local, "design", json.encode(design))
   tab.reload()
   tab

@@ -59,6 +59,10 @@ pub fn clear() { wear(Design { ..@design, marks: [] }) }
 pub fn try_style(style: Style) { @trial_style = style }
 pub fn keep_style() { wear(@design) }
 
+pub fn set_stripes_each_line(is_on: Bool) {
+  wear(Design { ..@design, style: Style { ..@design.style, stripes_each_line: is_on } })
+}
+
 // The same marks, with other ripples and forks.
 pub fn shuffle() {
   wear(Design { ..@design, style: Style { ..@design.style, seed: @design.style.seed +% 1 } })

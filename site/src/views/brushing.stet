@@ -110,6 +110,15 @@ view Styling() {
       amount={@style.waviness}
       on.slide={studio.try_style(Style { ..@style, waviness: value })}
     />
+    <label>
+      <input
+        type="checkbox"
+        role="switch"
+        checked={@style.stripes_each_line}
+        on.change={studio.set_stripes_each_line(checked)}
+      />
+      "A stripe on each line"
+    </label>
     // With no waviness, the same marks would give much the same stripes.
     <button disabled={studio.design.is_blank() or @style.waviness == 0} on.click={studio.shuffle()}>
       <Icon name={icons.dices}/>"Same marks, new stripes"

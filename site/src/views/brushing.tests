@@ -1,0 +1,106 @@
+import test_tabs { BrowserTab, css, open_tab }
+import ../helpers { each_line_switch, first_visit, inks, open_with, saved_design, stroke, upright }
+import ../stripes/grow { coat_for, on_each_line }
+import ../stripes/samples
+
+with test_tabs
+
+// Whether the switch is on, the tally, and the ink at the middle of the starter's second line.
+fn shown(tab: BrowserTab) -> (Bool, Text, Text) {
+  (tab.is_checked(each_line_switch), tab.texts(css(".tally"))[0], inks(tab, "296,391"))
+}
+
+test "a stripe on each line is off at first, is one step to undo, and outlasts a reload" {
+  set_time_limit(120s)
+  tab = first_visit()
+  tab.click("Show my marks")
+  off = shown(tab)
+  expect off == (false, "62 stripes, 10 forks", ".")
+
+  tab.click(each_line_switch)
+  on = shown(tab)
+  expect on == (true, "61 stripes, 5 forks", "#")
+  expect inks(tab, "515,431 296,391 712,228 620,604 227,581 847,250") == "######"
+
+  tab.click("Undo")
+  expect shown(tab) == off and tab.is_disabled("Undo")
+  tab.click("Redo")
+  expect shown(tab) == on and tab.is_disabled("Redo")
+  tab.reload()
+  tab.click("Show my marks")
+  expect shown(tab) == on and saved_design(tab) == on_each_line(samples.starter)
+
+  tab.click(each_line_switch)
+  expect shown(tab) == off and saved_design(tab) == samples.starter
+}
+
+test "a second line gets its stripe until it's erased, and Blank suit leaves the switch on" {
+  set_time_limit(120s)
+  tab = first_visit()
+  tab.click("Show my marks")
+  tab.click("Blank suit")
+  for (slider, amount) in [("Spacing", "30"), ("Waviness", "0")] {
+    tab.type(slider, amount)
+    tab.press("enter")
+  }
+
+  stroke(tab, "300,320 300,400 300,480")
+  stroke(tab, "560,320 560,400 560,480")
+  expect inks(tab, "300,400 560,400") == "#."
+  tab.click(each_line_switch)
+  expect inks(tab, "300,400 560,400") == "##"
+  second = coat_for(saved_design(tab)).stripes[1].start()
+  expect (second.x, second.y) == (5600, 4000)
+
+  tab.click("Erase")
+  stroke(tab, "560,400")
+  with_it = saved_design(tab)
+  tab.click(each_line_switch)
+  without = saved_design(tab)
+  expect with_it.marks.size == 1 and with_it != without
+  expect coat_for(with_it).stripes == coat_for(without).stripes
+
+  tab.click(each_line_switch)
+  tab.click("Blank suit")
+  expect tab.is_visible("0 stripes, 0 forks") and tab.is_checked(each_line_switch)
+}
+
+test "the sliders and new stripes leave the switch on, and are steps of their own" {
+  tab = open_with(upright())
+  tab.click(each_line_switch)
+  tab.type("Waviness", "50")
+  tab.press("enter")
+  tab.click("Same marks, new stripes")
+  expect tab.is_checked(each_line_switch)
+  tab.click("Undo")
+  tab.click("Undo")
+  expect saved_design(tab) == on_each_line(upright())
+}
+
+test "the switch follows the sliders, and the keyboard can turn it and undo that" {
+  tab = open_with(upright())
+  tab.focus("Waviness")
+  tab.press("tab")
+  tab.press("space")
+  expect tab.is_focused(each_line_switch) and saved_design(tab) == on_each_line(upright())
+  tab.press("ctrl+z")
+  expect not tab.is_checked(each_line_switch) and saved_design(tab) == upright()
+  tab.press("ctrl+shift+z")
+  expect tab.is_checked(each_line_switch)
+}
+
+test "the switch can be tapped on a phone" {
+  tab = open_with(upright())
+  tab.resize(320, 640)
+  tab.tap(each_line_switch)
+  expect saved_design(tab) == on_each_line(upright())
+  expect not tab.overflows_horizontally(css("html"))
+}
+
+test "two tabs share the switch, and keep each other's changes" {
+  first = open_with(upright())
+  second = open_tab("/")
+  stroke(first, "200,300 300,400")
+  second.click(each_line_switch)
+  expect first.is_checked(each_line_switch) and saved_design(first).marks.size == 2
+}
