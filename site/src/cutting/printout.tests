@@ -7,7 +7,7 @@ import ../stripes/grow { coat_for }
 import ../stripes/samples
 import ./cutout { Inking, broad_doodle, cutouts_of }
 import ./offset { closed }
-import ./plan { chosen, laid_out }
+import ./plan { Piece, chosen, laid_out }
 import ./settings { Settings }
 
 fn file_for(design: Design, settings: Settings = Settings {}) -> Text {
@@ -41,6 +41,15 @@ fn piece_in(file: Str, id: Str) -> Printed {
   expect group.contains("<g clip-path=\"url(#{id}-cut)\">\n<path class=\"stripes\"")
   tips = paths_in(group, "notches").map(notch => notch[0])
   Printed { sewing, cutting, bands: paths_in(group, "stripes"), tips }
+}
+
+// Whether the file, which has the first settings, prints ink on a piece at this place of the suit.
+pub fn is_inked(file: Str, piece: Piece, place: Vector) -> Bool {
+  placed = laid_out(Settings {}).pieces.first_where(placed => placed.piece == piece)
+    else panic("every piece is laid out")
+  (printed, on_cloth) = (piece_in(file, piece.id()), placed.on_cloth(place))
+  expect is_inside(on_cloth, printed.sewing)
+  Inking.of(printed.bands).has(on_cloth)
 }
 
 test "the file has ten pieces, one face hole and a bar of 100 mm" {

@@ -1,6 +1,8 @@
 import test_tabs { BrowserTab, css, open_tab, role }
-import ../cutting/printout { paths_in }
-import ../helpers { open_with, saved_design, stroke, upright }
+import ../cutting/plan { Piece, Side }
+import ../cutting/printout { is_inked, paths_in }
+import ../helpers { each_line_switch, open_with, saved_design, stroke, upright }
+import ../shapes/vector { xy }
 import ../stripes/samples
 
 with test_tabs
@@ -182,4 +184,18 @@ test "a setting that was just typed is in the file that's saved" {
   tab = open_cut()
   tab.type("Cloth width", "160")
   expect saved_file(tab).contains(`width="1600mm"`)
+}
+
+test "with a stripe on each line, the rump's line has one on both sides of the cloth" {
+  set_time_limit(120s)
+  (tab, is_on) = (open_tab("/"), each(false, true))
+  if is_on { tab.click(each_line_switch) }
+  tab.click(role(:tab, "Cut"))
+  file = saved_file(tab)
+  for side in Side.all {
+    expect is_inked(file, Piece { part: :rump, side }, xy(296.0, 391.0)) == is_on
+  }
+
+  drawn = tab.attribute(css("#close-up .stripes"), "d") else panic("a piece is shown close up")
+  expect file.contains(drawn)
 }

@@ -1,6 +1,8 @@
 import test_tabs { BrowserTab, TestColor, css, role }
 import ../shapes/curves { distance_to_line, is_inside, points }
-import ../helpers { color, inks, on_screen, open_with, saved_design, stroke, upright }
+import ../helpers {
+  color, each_line_switch, inks, on_screen, open_with, saved_design, stroke, upright,
+}
 import ../rules/stripe { Stripe }
 import ../shapes/suit
 import ../stripes/design { Design, Style }
@@ -74,9 +76,7 @@ test "one stripe can be followed across its seam with the keyboard" {
   expect tab.count(css(".seams [aria-pressed=true]")) == 0
 }
 
-test "the saved pattern has each part, with its stripes" {
-  tab = open_with(upright())
-  tab.click(role(:tab, "Seams"))
+fn saved_rump(tab: BrowserTab) -> List<List<Vector>> {
   tab.click("Save the pattern")
   [file] = tab.downloads() else panic("there should be one download")
   paths = file.text()
@@ -88,9 +88,23 @@ test "the saved pattern has each part, with its stripes" {
     )
   expect file.name == "zebra-suit.svg" and paths.size == 5
 
-  rump = paths[2].split_text("ZM").list().map(band => points(band))
+  paths[2].split_text("ZM").list().map(band => points(band))
+}
+
+test "the saved pattern has each part, with its stripes" {
+  tab = open_with(upright())
+  tab.click(role(:tab, "Seams"))
+  rump = saved_rump(tab)
   expect rump.count(band => is_inside(xy(277.0, 350.0), band)) == 1
   expect rump.count(band => is_inside(xy(292.0, 350.0), band)) == 0
+}
+
+test "with a stripe on each line, the rump's line has one in the parts and the saved pattern" {
+  (tab, is_on) = (open_with(samples.starter), each(false, true))
+  if is_on { tab.click(each_line_switch) }
+  tab.click(role(:tab, "Seams"))
+  expect inks(tab, "212,363") == if is_on { "#" } else { "." }
+  expect saved_rump(tab).any(band => is_inside(xy(296.0, 391.0), band)) == is_on
 }
 
 fn paint(tab: BrowserTab, brush: Str, size: Str, line: Str) {

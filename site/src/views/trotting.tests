@@ -1,9 +1,10 @@
 import json
 import test_tabs { BrowserTab, css, open_tab, role, wait }
 import ../drill/herd { Herd }
-import ../helpers { open_with, saved_design, upright }
+import ../helpers { each_line_switch, first_visit, open_with, saved_design, upright }
 import ../shapes/vector { Vector, xy }
 import ../stripes/design { Design, Style, mark }
+import ../stripes/grow { on_each_line }
 import ../stripes/samples
 
 with test_tabs
@@ -278,7 +279,7 @@ test "a design and a herd that an earlier page saved still open, whole" {
   tab.store(:local, "design", old_design.utf8_lossy())
   tab.store(:local, "herd", old_herd.utf8_lossy())
   tab.reload()
-  expect tab.is_visible("80 stripes, 7 forks")
+  expect tab.is_visible("80 stripes, 7 forks") and not tab.is_checked(each_line_switch)
 
   run_drill(tab)
   expect tab.texts(css(".shelf h3")) == ["Humbug", "Barcode", "Half-done", "Dizzy", "Domino"]
@@ -286,4 +287,40 @@ test "a design and a herd that an earlier page saved still open, whole" {
   expect tab.is_visible("62 stripes, 10 forks")
   expect saved_herd(tab)
     == [samples.plains, samples.grevys, samples.quagga, samples.whorl, samples.starter]
+}
+
+fn is_dark_at(tab: BrowserTab, figure: Figure, place: Vector) -> Bool {
+  Figure { canvas, corner, scale } = figure
+  tab.color_at(canvas, corner.x + place.x * scale.x, corner.y + place.y * scale.y).r < 110
+}
+
+test "a zebra wears the switch for a stripe on each line, and Try on brings it back" {
+  set_time_limit(120s)
+  tab = first_visit()
+  tab.set_frame_rate(4)
+  tab.click(each_line_switch)
+  run_drill(tab)
+  expect report(tab)[1] == "Domino has joined the herd, wearing this design."
+  expect saved_herd(tab).map(design => design.style.stripes_each_line)
+    == [false, false, false, false, true]
+
+  tab.click("Try on Dizzy's stripes")
+  expect not tab.is_checked(each_line_switch)
+  expect tab.texts(css(".tally"))[0].starts_with("44 stripes")
+  run_drill(tab)
+  tab.click("Try on Domino's stripes")
+  expect tab.is_checked(each_line_switch) and tab.is_visible("61 stripes, 5 forks")
+  expect saved_design(tab) == on_each_line(samples.starter)
+}
+
+test "designs that differ only by that switch are worn by different zebras, with their own stripes" {
+  set_time_limit(120s)
+  marks = broad_upright().marks + [mark(:direction, "277,350 277,400 277,450")]
+  design = Design { ..broad_upright(), marks }
+  tab = open_herd([design], costume: on_each_line(design))
+  tab.resize(1280, 800, pixel_ratio: 2.0)
+  run_drill(tab)
+  costume = in_paddock(tab, 0.0, 620.0, xy(0.4, 0.4))
+  figures = [on_card(tab, "Humbug"), on_card(tab, "Barcode"), costume]
+  expect figures.map(figure => is_dark_at(tab, figure, xy(277.0, 400.0))) == [false, true, true]
 }
