@@ -19,6 +19,7 @@ It's written in Stet, whose pages are experimental. It has only been tried in Ch
 ## Limits
 
 - **A small patch may stay bare.** A stripe is left out if it would be a speck, or would end at a seam. So fine stripes can leave a gap of about two and a half spacings beside a seam, and an island some 30 pixels wide among plain marks may get none.
+- **A line's middle can still be white with *A stripe on each line*.** The rules below say when, and the page doesn't mention it. The usual cause is an earlier line's stripe that passes within one spacing, which isn't cut short to make room. On a line that's drawn as a ring, the stripe may start beside its own tip, where it's thin.
 - **Undo doesn't outlast a reload.** *Blank suit* and then a reload loses a design that no zebra wears.
 - **Saving may not outlast a crash.** A browser that's killed can lose its latest changes, and a save that can't be read gives way to the starter without a word.
 - **The nest is good, but not the shortest that there is.** The first settings take 7.4 m.
@@ -34,7 +35,7 @@ It's written in Stet, whose pages are experimental. It has only been tried in Ch
 
 With *A stripe on each line*:
 
-- **A stripe starts at the middle of each Direction line.** Those stripes are grown first, in the order that you drew their lines, and the rest fill in around them. They follow the blended directions, the marks and the sliders as any other does, so they needn't hug your line.
+- **A stripe starts at the middle of each Direction line.** Those stripes are grown first, in the order that you drew their lines, and the rest fill in around them. They follow the blended directions, the marks and the sliders as any other does, so they needn't hug your line. A line's middle is the middle one of the points that were kept as you drew it, so a very quick stroke can have it off center.
 - **The rules above come first.** A line starts no stripe if its middle is within the local spacing of an earlier line's stripe, in or right beside a plain mark, or off the suit. Nor does it if its stripe would be a speck, or couldn't get clear of a seam. The later lines still get theirs.
 - **The switch is part of the design.** Turning it is one step to undo. It outlasts a reload, a zebra wears it, and *Try on* brings it back. *Blank suit* leaves it as it is.
 - **While it's off, a design has just the stripes that it had before there was a switch.** It's off at a first visit, for the first four zebras, and in whatever was saved before.
@@ -84,6 +85,8 @@ It's also proved that a design is welcomed into the herd just when it isn't blan
 ## What's only tested
 
 - That the tracer follows your lines, forks and tapers, and that none of its stripes is refused. That's tried on generated doodles, lines that double back, and forks inside tight turns.
+- That each line's middle starts a stripe, in order, when the switch is on and there's room. That's tried on doodles, and on lines that are crowded, on a plain mark, on a seam or off the suit. The proved rules hold with the switch on or off.
+- That with the switch off, no stripe has moved. The five designs that come with the page and six doodles are compared, dab for dab, with fingerprints from before the switch. A design and a herd that were saved then are opened too.
 - That a fork's ink joins its host's, however thin they are. The proof only brings their middles close.
 - That it fills the cloth, since a bare suit would keep every proved rule. On doodles and circles, no place that's tried is over one and a half spacings from a stripe, except within a spacing of a plain mark or 7 pixels of a seam.
 - Just where a broad or fine mark changes the spacing, and that a seam's stitches go right up to the outline.
@@ -110,5 +113,6 @@ It's all in site/src.
 | drill/ | The herd, its verdicts, and who is where during the trot |
 | art/ | Drawing on a canvas |
 | state/, views/ | The page |
+| old_saves/ | What an earlier page saved, for the tests |
 
 It uses Stet's look, icons, tabs, toasts, dialog, shortcuts and undo, and extra/zoomable for a piece's close-up. It leaves that out of Brush, since a drag on the suit has to brush and not pan, and it leaves tooltips, since each tool shows its name and a hint, which a finger can see too.
