@@ -50,47 +50,44 @@ On the cloth:
 
 ## What's proved
 
-A stripe is a row of round dabs of ink. The tracer proposes stripes, and **each is checked against the rules every time a coat is traced,** by `Coat.add`. One that breaks a rule is left out, and the page doesn't mention it. That check is proved to accept exactly the stripes that keep the rules, and it's the only way into a coat. So for every coat, it's proved that:
+The tracer proposes stripes, and **each is checked against the rules every time a coat is traced,** by `Coat.add`. One that breaks a rule is left out, and the page doesn't mention it. That check is proved to accept exactly the stripes that keep the rules, and it's the only way into a coat.
 
-- The middle lines of two stripes have no point in common, even at a fork, and a stripe's middle line never crosses itself.
-- Two stripes' dabs share a point only in a fork at one end of the later stripe. That's at most four local spacings long, and stops within 2 pixels of the earlier one's middle. None of its dabs covers the whole of one of its host's.
-- No dab covers any point of the discs that make up the plain areas. Ink that's blended between two neighboring dabs is clear of any disc that they're both clear of.
-- Each stripe started farther than the local spacing from every dab of every earlier stripe.
-- If one of a stripe's dabs covers a stitch of a seam, then each piece that has that stitch is printed with exactly one stripe whose dabs cover it.
-- However thin a stripe is, wherever its middle goes over a piece's edge, the piece is printed with it, and with no other stripe whose middle is there. A stretch of stripe that has no width at all doesn't count.
-- No stripe ends or forks within 5 pixels of a stitch, and no end or fork covers one.
+To the proofs, a stripe is a row of round dabs of ink. What you see and print is a band that's drawn along those dabs, and **that the band keeps the rules is only tested.** The proofs also say nothing of a call that panics.
 
-For the coat of any design, which `coat_for` makes:
+For the coat of any design, with the switch on or off:
 
-- No dab covers any point of a plain mark, as it's tinted on the suit. A mark leaves out moves of under 7 pixels, so the brush's ring can have been a little outside it.
-- The rules about stitches hold at every stitch of every seam, including the one at the outline. Both pieces of a seam have all its stitches, which the build works out for the prover.
-- The local spacing is the one that you chose. It can be less only if there's a fine mark, down to 58%, and more only if there's a broad one, up to 160%. The code clamps it to that range.
+- The middle lines of two stripes never meet, even at a fork, and none crosses itself.
+- Two stripes' dabs touch only where one end of the later stripe forks into the earlier. A fork is at most four local spacings long, and stops within 2 pixels of its host's middle. None of its dabs covers the whole of one of its host's.
+- No dab is on a plain mark, as it's tinted on the suit. A mark leaves out moves of under 7 pixels, so the brush's ring can have been a little outside it.
+- Each stripe started farther than the local spacing from the middle of every dab of every earlier stripe.
+- The local spacing is the one that you chose. It can be less only if the design has a fine mark, down to 58%, and more only if it has a broad one, up to 160%. The code clamps it to that range.
+- No stripe ends or forks within 5 pixels of any stitch of a seam, and no end or fork covers one.
 - If a stripe is left out, each later fork still runs into the host that was meant. A fork into the missing stripe becomes an ordinary end.
 
-For the Seams step, which `Layout.of` makes:
+For the five pieces in the Seams step:
 
-- Each place where a stripe's middle crosses a seam belongs to exactly one of that stripe's pairs, as long as it has any width there.
-- There are no extra pairs. Each is one whole visit of its stripe to the seam, by the rule of four stitches, and none is counted twice.
-- A thread is tied at a stitch that its stripe is drawn on, or where its middle crosses, and that stripe is printed once on each of the two pieces.
+- A stripe has exactly one partner across a seam. Where its dabs cover a stitch, or its middle crosses, both pieces have that stripe there and no other. A stretch of stripe that has no width at all doesn't count.
+- Each place where a stripe's middle crosses a seam belongs to exactly one of that stripe's pairs. Each pair's stripe is on both its pieces, once.
+- Each pair is one whole visit of a stripe to the seam, by the rule of four stitches, and its thread is tied on that visit. **Finding which stitches a stripe is drawn on is only tested,** and can go wrong where a broad stripe turns tightly. One visit can then count as two pairs (see REVIEWS.md).
 
-For the Cut step, whose cutting lines are laid on a `Bolt`:
+For the cloth in the Cut step:
 
 - Every cutting line that's laid is on cloth of the width that you chose and the length that you're told to buy, at least 1 cm from all four edges. That length is a multiple of 10 cm, and 10 cm less wouldn't hold that layout. A search proposes each piece's place across the cloth, which is checked on every call.
 - No two pieces' cutting lines cross or come within 1 cm, and neither is inside the other.
-- The cloth that's named for a piece is the narrowest that leaves 1 cm on each side of it.
-- The stripes that are picked for a box of cloth include each one that has a dab on it, and none twice. Finding a piece's box, and putting those stripes on the piece, are only tested.
+- The cloth width that's worked out for a piece is the narrowest that leaves 1 cm on each side of it. Choosing the widest piece to warn you about is only tested.
+- Picking the stripes for a rectangle of the suit misses none that has a dab there, and takes none twice. Finding each piece's rectangle and printing its stripes are only tested. So **on the cloth that you print, it's only tested that each stripe meets its partner.**
 
-It's also proved that a design is welcomed into the herd just when it isn't blank and no zebra wears it already, and that the other zebras are left as they were. The proofs say nothing of a call that panics.
+When a design is offered to the herd, a new zebra gets it just when it has a Direction line and no zebra wears it already. The other zebras are left as they were. That the trot and *Try on* offer it, and that the herd is saved, are only tested.
 
 ## What's only tested
 
 - That the tracer follows your lines, forks and tapers, and that none of its stripes is refused. That's tried on generated doodles, lines that double back, and forks inside tight turns.
-- That each line's middle starts a stripe, in order, when the switch is on and there's room. That's tried on doodles, and on lines that are crowded, on a plain mark, on a seam or off the suit. The proved rules hold with the switch on or off.
+- That each line's middle starts a stripe, in order, when the switch is on and there's room. That's tried on doodles, and on lines that are crowded, on a plain mark, on a seam or off the suit.
 - That with the switch off, no stripe has moved. The five designs that come with the page and six doodles are compared, dab for dab, with fingerprints from before the switch. A design and a herd that were saved then are opened too.
 - That a fork's ink joins its host's, however thin they are. The proof only brings their middles close.
 - That it fills the cloth, since a bare suit would keep every proved rule. On doodles and circles, no place that's tried is over one and a half spacings from a stripe, except within a spacing of a plain mark or 7 pixels of a seam.
 - Just where a broad or fine mark changes the spacing, and that a seam's stitches go right up to the outline.
-- That the shapes that are drawn keep the rules as the dabs do.
+- That the bands that are drawn keep the rules as the dabs do. A broad one can have a small white hole at a tight turn (see REVIEWS.md).
 - Working out whether a stripe is drawn on a stitch, and where two lines cross. The claims about threads share those helpers with the code.
 - That no pair is missed where only a stripe's edge lies on a seam. The threads are compared with the drawn shapes, for bold and thin doodles and for single stripes of any width and angle.
 - That all ten pieces are laid out whenever the widest fits, and their sizes. That a cutting line is one allowance outside its sewing line, to a tenth of a millimeter before it's rounded, and that the marks lie between the two.
