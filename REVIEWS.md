@@ -43,3 +43,47 @@ README.md names these gaps, apart from the last two. I tried each.
 - **Should the saved cloth do without clipping paths?** With them taken out, as by a printer that ignores them, stripes run across the neighboring pieces and spoil the cloth.
 - **Should Try on keep a design that has painted marks but no Direction line?** No zebra gets it, so Try on and then a reload loses it.
 - **May a very broad stripe stop just short of the outline?** With Spacing 48, Boldness 75 and Broad all over, 1 design in 6 had a stripe with a corner cut off inside the outline. The deepest was 4 pixels, or 15 mm of cloth.
+
+## 2027-01-09, a second look, at 34d0326
+
+I looked where the review above didn't. In Chromium I tried touch drags, a second finger, small and dark screens, the shortcuts, double clicks, Undo's depth, the photo, the saved pattern and a herd of 300, whose longest stall was 1.3 seconds. In tests that I didn't commit, I tried:
+
+- All 1,911 pairs of Face height and Seam allowance. Each was laid out, with the near side's cutting lines one allowance out and its marks inside the allowances.
+- Every Cloth width, at 19 face heights.
+- Some 3,700 rings, spirals, hairpins, crosses, stars and scribbles, for the stripe at the first line's middle and for holes.
+- 3,000 mixes of spirals, crosses, stars, zigzags and lines along the seams, with small plain dots and the sliders at their ends. None had a refused stripe, a loose fork or a band that broke a rule.
+
+I found three more bugs, all small, and no panic. Places and strokes are given as above.
+
+### Bugs
+
+**4. A line that's drawn as a hairpin gets no stripe at its middle, with *A stripe on each line* on or off.**
+
+- **Input:** At a first visit, press Blank suit and turn the switch on. Draw one line through 475,345, 555,345, 565,355, 555,365 and 475,365. Turn off "Show my marks".
+- **Right:** A stripe starts at 565,355, as the ticket asks. None of README.md's exceptions applies. It's the only line, on the suit, some 90 pixels from a seam, with no plain mark. Its stripe would be no speck, since the blended directions lead on from there for over 400 pixels.
+- **Seen:** "38 stripes, 4 forks". The suit is white at 565,355, and "Show the gap where each stripe started" shows no start near it. It's white there with the switch off too, though README.md says that the first line gets a stripe. With the two arms 30 pixels apart in place of 20, it's black.
+- It happened to 69 of 419 hairpins that were 24 pixels wide, and to 6 of 437 spirals.
+
+**5. If a touch on a slider is interrupted, the page shows and prints a coat that it hasn't saved.**
+
+- **Input:** At a first visit on a touch screen, drag Spacing from 27 to 39, and have the touch canceled before the finger lifts, as a phone does when a call or a system gesture takes over. I sent the cancel through Chromium's DevTools protocol. Go to Cut, and then reload.
+- **Right:** Either Spacing goes back to 27 at once, or 39 is kept and is a step to undo. README.md says that the design is kept in the browser, and the keeper may already have had this cloth printed.
+- **Seen:** Spacing stays at 39, with "44 stripes, 2 forks", and Cut lays out that coat. But Undo is disabled, and after the reload it's 27 and "62 stripes, 10 forks" again, without a word.
+
+**6. A strip between two plain marks can stay bare for the whole length of the body.**
+
+- **Input:** At a first visit, press Blank suit and set Spacing to 48. Draw a Direction line through 400,300, 400,400 and 400,500. Paint Plain, size 40, from 100,330 to 800,330, and from 100,475 to 800,475.
+- **Right:** Stripes cross the unpainted strip between the marks, which is 65 pixels wide and about 600 long. That's 23 cm by over 2 m of cloth, and wider than the spacing. The owner settled that *small* patches may stay bare, and README.md's example is "an island some 30 pixels wide".
+- **Seen:** The strip has no ink at all, in Brush or in Cut, and both rumps are wholly white. At the first Spacing of 27, a strip of that length that's 40 pixels wide is bare too.
+
+Mending 4 with the switch off, or 6, would change designs that are already saved.
+
+### For the owner to decide
+
+README.md names the last two gaps, and not the first three. I tried each.
+
+- **Should Undo go back more than 200 steps?** Each arrow key on a slider is a step. After Blank suit and 200 presses on Forking, Undo couldn't bring my marks back.
+- **Should a change in another tab end Undo?** After Blank suit in one tab, moving Boldness in a second disabled Undo in the first, so my marks were gone.
+- **Should "Bring back" say when it does nothing?** I tried on Dizzy's stripes, sent Dizzy away during the trot, and skipped to the end. A new zebra got the design, and "Bring back" then didn't bring Dizzy back.
+- **Should two lines that cross at their middles get a stripe there?** On a blank suit with the switch on, a line through 515,305, 565,355 and 615,405 is black at its middle. Adding one through 615,305, 565,355 and 515,405 turns it white, and neither has a stripe. That may count as a speck. The first line got none in 61 of 489 square crosses.
+- **May wider cloth take more length?** At the first settings, 150 cm takes 7.4 m and 152 cm takes 7.6 m, though the narrower layout would fit. The worst that I saw was 30 cm more.
