@@ -104,3 +104,47 @@ test "two tabs share the switch, and keep each other's changes" {
   second.click(each_line_switch)
   expect first.is_checked(each_line_switch) and saved_design(first).marks.size == 2
 }
+
+// Puts a finger on the slider's knob and slides it to an amount, without lifting it.
+fn start_sliding(tab: BrowserTab, slider: Str, amount: Int) {
+  (low, high) = (number_in(tab.attribute(slider, "min")), number_in(tab.attribute(slider, "max")))
+  (box, knob) = (tab.bounding_box(slider), 16.0)
+  xs = [number_in(tab.value(slider)), F64(amount)].map(
+    stop => knob / 2.0 + (box.width - knob) * (stop - low) / (high - low)
+  )
+  tab.finger_down(slider, xs[0], box.height / 2.0)
+  tab.finger_move(slider, xs[1], box.height / 2.0)
+}
+
+fn number_in(text: Text?) -> F64 { text?.to_float() else panic("a slider has numbers") }
+
+fn spacing_and_tally(tab: BrowserTab) -> Text {
+  "{tab.value("Spacing")}: {tab.texts(css(".tally"))[0]}"
+}
+
+fn interrupt_spacing() -> BrowserTab {
+  tab = first_visit()
+  start_sliding(tab, "Spacing", 39)
+  expect spacing_and_tally(tab) == "39: 44 stripes, 2 forks"
+  tab.cancel_touch()
+  tab
+}
+
+test "a touch on Spacing that's interrupted changes nothing" {
+  tab = interrupt_spacing()
+  expect spacing_and_tally(tab) == "27: 62 stripes, 10 forks" and tab.is_disabled("Undo")
+  tab.reload()
+  expect spacing_and_tally(tab) == "27: 62 stripes, 10 forks"
+}
+
+test "after an interrupted touch, the same drag is kept as one step" {
+  tab = interrupt_spacing()
+  start_sliding(tab, "Spacing", 39)
+  tab.finger_up()
+  expect spacing_and_tally(tab) == "39: 44 stripes, 2 forks"
+  tab.click("Undo")
+  expect spacing_and_tally(tab) == "27: 62 stripes, 10 forks" and tab.is_disabled("Undo")
+  tab.click("Redo")
+  tab.reload()
+  expect spacing_and_tally(tab) == "39: 44 stripes, 2 forks"
+}
