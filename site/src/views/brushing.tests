@@ -1,5 +1,7 @@
-import test_tabs { BrowserTab, css, open_tab }
+import random
+import test_tabs { BrowserTab, css, open_tab, role }
 import ../helpers { each_line_switch, first_visit, inks, open_with, saved_design, stroke, upright }
+import ../stripes/design { Style }
 import ../stripes/grow { coat_for, on_each_line }
 import ../stripes/samples
 
@@ -147,4 +149,56 @@ test "after an interrupted touch, the same drag is kept as one step" {
   tab.click("Redo")
   tab.reload()
   expect spacing_and_tally(tab) == "39: 44 stripes, 2 forks"
+}
+
+const sliders: List<(Text, Int, Int)> = [
+  ("Spacing", 18, 48), ("Boldness", 25, 75), ("Forking", 0, 100), ("Waviness", 0, 100),
+]
+
+fn amounts_shown(tab: BrowserTab) -> List<F64> {
+  sliders.map(slider => number_in(tab.value(slider.0)))
+}
+
+// The finger stays down while the keyboard goes to Seams.
+fn leave_mid_drag(tab: BrowserTab) {
+  tab.press_in(role(:tab, "Brush"), "right")
+  expect tab.is_visible("Save the pattern")
+  tab.finger_up()
+  tab.click(role(:tab, "Brush"))
+}
+
+// `kept` has the sliders' amounts at each step of the history, and `at` is the one that's worn.
+fn expect_only_what_was_kept(tab: BrowserTab, kept: [List<F64>], at: Int) {
+  design = saved_design(tab)
+  Style { spacing, boldness, forking, waviness, .. } = design.style
+  expect amounts_shown(tab) == kept[at]
+  expect [F64(spacing), F64(boldness), F64(forking), F64(waviness)] == kept[at]
+  expect tab.texts(css(".tally"))[0].starts_with("{coat_for(design).stripes.size} stripes")
+  expect tab.is_disabled("Undo") == (at == 0) and tab.is_disabled("Redo") == (at == kept.size - 1)
+}
+
+test "however drags end, the page shows what's saved, and only finished ones are steps" {
+  set_time_limit(120s)
+  var rng = random.new(u32(each(1..=3)))
+  tab = open_with(upright())
+  var kept: List<List<F64>> = [amounts_shown(tab)], at = 0
+  for _ in 0..16 {
+    (slider, low, high) = sliders[rng.below(4)]
+    start_sliding(tab, slider, low + rng.below(high - low + 1))
+    tried = amounts_shown(tab)
+    match rng.below(4) {
+      0 => tab.cancel_touch()
+      1 => leave_mid_drag(tab)
+      else => {
+        tab.finger_up()
+        if tried != kept[at] { (kept, at) = (kept[..=at] + [tried], at + 1) }
+      }
+    }
+
+    expect_only_what_was_kept(tab, kept, at)
+    if at > 0 and rng.below(3) == 0 {
+      tab.click("Undo")
+      at -= 1
+    }
+  }
 }
