@@ -9,6 +9,8 @@ The zoo's escape drill is today, and you're the zebra. Brush a few lines over a 
 
 Your design, the herd and Cut's settings are kept in the browser. The settings aren't part of a design, so Undo, *Try on* and the herd ignore them. The herd begins with four zebras, and its newest six watch each drill.
 
+A drag of one of the stripes' four sliders is kept when you let go. If the touch is interrupted, or you go to another step first, the slider and the coat go back at once, and Undo and Redo are as they were.
+
 It's written in Stet, whose pages are experimental. It has only been tried in Chromium.
 
     stet run --watch    # serves it at http://127.0.0.1:8080

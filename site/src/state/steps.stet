@@ -17,6 +17,7 @@ pub var current = Step.brush
 pub fn go_to(step: Step) {
   if step == @current { return }
   hand.put_down()
+  studio.drop_style()
   @current = step
   Window.scroll_into_view("masthead")
   if step == :trot { drill.trot(false) } else { drill.trot.stop() }

@@ -58,6 +58,7 @@ pub fn clear() { wear(Design { ..@design, marks: [] }) }
 
 pub fn try_style(style: Style) { @trial_style = style }
 pub fn keep_style() { wear(@design) }
+pub fn drop_style() { @trial_style = none }
 
 pub fn set_stripes_each_line(is_on: Bool) {
   wear(Design { ..@design, style: Style { ..@design.style, stripes_each_line: is_on } })

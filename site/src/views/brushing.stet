@@ -81,7 +81,13 @@ view Tools() {
 view Styling() {
   live style = studio.design.style
 
-  <section aria-label="The stripes" on.change={studio.keep_style()}>
+  // A knob can go on following a finger after its pointer is canceled, so a touch is heard too.
+  <section
+    aria-label="The stripes"
+    on.change={studio.keep_style()}
+    on.pointercancel={studio.drop_style()}
+    on.touchcancel={studio.drop_style()}
+  >
     <Slider
       label="Spacing"
       low={18}

@@ -151,6 +151,19 @@ test "after an interrupted touch, the same drag is kept as one step" {
   expect spacing_and_tally(tab) == "39: 44 stripes, 2 forks"
 }
 
+// At this slant the browser cancels the pointer, to scroll, but the knob goes on following.
+test "a drag that also scrolls a phone's page is dropped if it's interrupted" {
+  tab = first_visit()
+  tab.resize(390, 800)
+  box = tab.bounding_box("Spacing")
+  (x, y) = (box.width * 0.3, box.height / 2.0)
+  tab.finger_down("Spacing", x, y)
+  tab.finger_move("Spacing", x + 100.0, y - 100.0)
+  expect tab.value("Spacing") != "27"
+  tab.cancel_touch()
+  expect spacing_and_tally(tab) == "27: 62 stripes, 10 forks" and tab.is_disabled("Undo")
+}
+
 const sliders: List<(Text, Int, Int)> = [
   ("Spacing", 18, 48), ("Boldness", 25, 75), ("Forking", 0, 100), ("Waviness", 0, 100),
 ]
