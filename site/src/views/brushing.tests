@@ -1,6 +1,7 @@
 import random
 import test_tabs { BrowserTab, css, open_tab, role }
 import ../helpers { each_line_switch, first_visit, inks, open_with, saved_design, stroke, upright }
+import ../shapes/vector { Vector, xy }
 import ../stripes/design { Style }
 import ../stripes/grow { coat_for, on_each_line }
 import ../stripes/samples
@@ -105,6 +106,28 @@ test "two tabs share the switch, and keep each other's changes" {
   stroke(first, "200,300 300,400")
   second.click(each_line_switch)
   expect first.is_checked(each_line_switch) and saved_design(first).marks.size == 2
+}
+
+// Draws a line on the rump, and then drags down the front leg from 622,500 in steps of 2.
+fn drag_down_the_leg(last_y: Int) -> BrowserTab {
+  tab = first_visit()
+  tab.resize(1280, 1100)
+  for button in ["Show my marks", "Blank suit", each_line_switch] { tab.click(button) }
+  for (slider, amount) in [("Spacing", "30"), ("Waviness", "0")] {
+    tab.type(slider, amount)
+    tab.press("enter")
+  }
+
+  stroke(tab, "300,320 300,400 300,480")
+  stroke(tab, List.filled_by((last_y - 500) / 2 + 1, at => "622,{500 + at * 2}").join(" "))
+  tab
+}
+
+test "a line has its stripe at its middle, whether it stops at the mat's edge or overshoots" {
+  set_time_limit(120s)
+  tab = drag_down_the_leg(each(798, 860, 900))
+  expect Vector.of(coat_for(saved_design(tab)).stripes[1].start()) == xy(622.0, 652.0)
+  expect inks(tab, "622,650") == "#" and tab.is_visible("27 stripes, 0 forks")
 }
 
 // Puts a finger on the slider's knob and slides it to an amount, without lifting it.
