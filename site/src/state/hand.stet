@@ -1,14 +1,12 @@
 // The tool that's in the keeper's hand, and the stroke that's being made with it.
 import widgets/toasts
 import ../shapes/vector { Vector }
-import ../stripes/design { Brush, BrushRadius, Mark, Spot }
+import ../stripes/design { Brush, BrushRadius, Mark }
+import ../stripes/stroke { Stroke }
 import ./studio
 
 // A direction that never gets this far from its start was probably meant as a click.
 const shortest_direction = 14.0
-
-// Leaving out smaller moves steadies the line.
-const shortest_move = 7.0
 
 pub table Tool | label: Str  | brush: Brush? | hint: Str {
   direction    | "Direction" | :direction    | "Drag a line the way the stripes should run."
@@ -25,7 +23,8 @@ pub var radius: BrushRadius = 40
 pub var place: Vector? = none
 
 // The stroke that hasn't been finished yet.
-pub var wet_mark: Mark? = none
+var stroke: Stroke? = none
+pub live wet_mark: Mark? = @stroke?.mark
 
 pub live mark_to_erase = if @tool == :eraser and @place is some(place) {
   studio.design.mark_at(place)
@@ -39,7 +38,7 @@ pub fn set_radius(chosen: BrushRadius) { @radius = chosen }
 pub fn press(at: Vector) {
   @place = at
   if @tool.brush is some(brush) {
-    @wet_mark = Mark { brush, radius: @radius, spots: [Spot.near(at)] }
+    @stroke = Stroke(brush, @radius, at)
   } else if @mark_to_erase is some(position) {
     studio.remove_mark(position)
   }
@@ -47,13 +46,11 @@ pub fn press(at: Vector) {
 
 pub fn move_to(at: Vector) {
   @place = at
-  if edit @wet_mark is some(mark) and mark.line().last() is some(last) {
-    if last.distance_to(at) >= shortest_move { mark.spots.push(Spot.near(at)) }
-  }
+  if edit @stroke is some(stroke) { stroke.move_to(at) }
 }
 
 pub fn lift() {
-  mark = @wet_mark.take() else return
+  mark = @stroke.take()?.mark else return
   line = mark.line()
   if mark.brush == :direction
       and line.all(place => place.distance_to(line[0]) < shortest_direction) {
@@ -63,7 +60,7 @@ pub fn lift() {
   }
 }
 
-pub fn drop_stroke() { @wet_mark = none }
+pub fn drop_stroke() { @stroke = none }
 pub fn move_away() { @place = none }
 
 pub fn put_down() {
