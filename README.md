@@ -37,7 +37,7 @@ It's written in Stet, whose pages are experimental. It has only been tried in Ch
 
 With *A stripe on each line*:
 
-- **A stripe starts at the middle of each Direction line.** Those stripes are grown first, in the order that you drew their lines, and the rest fill in around them. They follow the blended directions, the marks and the sliders as any other does, so they needn't hug your line. A line's middle is the middle one of the points that were kept as you drew it, so a very quick stroke can have it off center.
+- **A stripe starts at the middle of each Direction line.** Those stripes are grown first, in the order that you drew their lines, and the rest fill in around them. They follow the blended directions, the marks and the sliders as any other does, so they needn't hug your line. A line's middle is the middle one of the points that were kept as you drew it, so a very quick stroke can have it off center. A line ends where it leaves the mat, however far you drag on, unless you come back onto it.
 - **The rules above come first.** A line starts no stripe if its middle is within the local spacing of an earlier line's stripe, in or right beside a plain mark, or off the suit. Nor does it if its stripe would be a speck, or couldn't get clear of a seam. The later lines still get theirs.
 - **The switch is part of the design.** Turning it is one step to undo. It outlasts a reload, a zebra wears it, and *Try on* brings it back. *Blank suit* leaves it as it is.
 - **While it's off, a design has just the stripes that it had before there was a switch.** It's off at a first visit, for the first four zebras, and in whatever was saved before.

@@ -21,11 +21,13 @@ pub fn Spot.near(place: Vector) -> Spot {
   Spot { x: place.x.round().to_int_clamped(0, 1000), y: place.y.round().to_int_clamped(0, 800) }
 }
 
+pub fn Spot.place(self) -> Vector { xy(F64(@x), F64(@y)) }
+
 // One stroke of a brush.
 pub data Mark { brush: Brush, radius: BrushRadius, spots: List<Spot> }
 pub Mark is Json
 
-pub fn Mark.line(self) -> List<Vector> { @spots.map(spot => xy(F64(spot.x), F64(spot.y))) }
+pub fn Mark.line(self) -> List<Vector> { @spots.map(spot => spot.place()) }
 
 // The middle one of its spots. Measuring along the line would move the stripes of saved designs.
 pub fn Mark.middle(self) -> Vector? { @line().get(@spots.size / 2) }

@@ -1,6 +1,5 @@
 import random
-import ../shapes/curves { resampled }
-import ../shapes/vector { height, width, xy }
+import ../shapes/curves { points, resampled }
 
 // The mark that's left by pressing at the first place, and moving through the rest.
 fn dragged(brush: Brush, path: [Vector]) -> Mark {
@@ -21,4 +20,15 @@ test "dragging straight on past any edge leaves a line as it was at the edge" (s
 
   // The pointer needn't be heard from at the edge itself.
   expect dragged(:direction, there[..there.size - 1] + onward) == dragged(:direction, there)
+}
+
+test "a line that comes back onto the mat goes round by its edge, and not across the suit" {
+  path = points("500,700 500,850 500,900 1100,900 1100,400 900,400")
+  expect dragged(:direction, path).line() == points("500,700 500,800 1000,800 1000,400 900,400")
+}
+
+test "a painted mark follows the edge while the pointer is off the mat" {
+  path = points("900,200 1100,200 1200,200 1200,300")
+  expect dragged(each(Brush.broad, :fine, :plain), path).line()
+    == points("900,200 1000,200 1000,300")
 }
