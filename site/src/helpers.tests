@@ -58,6 +58,19 @@ pub fn stroke(tab: BrowserTab, line: Str) {
   tab.pointer_up()
 }
 
+// A first visit, with the marks hidden, the broadest and boldest stripes, and one more line.
+pub fn open_broad_with(line: Str) -> BrowserTab {
+  tab = first_visit()
+  tab.click("Show my marks")
+  for (slider, amount) in [("Spacing", "48"), ("Boldness", "75")] {
+    tab.type(slider, amount)
+    tab.press("enter")
+  }
+
+  stroke(tab, line)
+  tab
+}
+
 pub fn color(tab: BrowserTab, x: F64, y: F64) -> TestColor {
   at = on_screen(tab, xy(x, y))
   tab.color_at(css(".sheet canvas"), at.x, at.y)

@@ -1,7 +1,8 @@
 import test_tabs { BrowserTab, TestColor, css, role }
 import ../shapes/curves { distance_to_line, is_inside, points }
 import ../helpers {
-  color, each_line_switch, inks, on_screen, open_with, saved_design, stroke, upright,
+  color, each_line_switch, inks, on_screen, open_broad_with, open_with, saved_design, stroke,
+  upright,
 }
 import ../rules/stripe { Stripe }
 import ../shapes/suit
@@ -226,4 +227,16 @@ test "thin upright stripes all make pairs" {
   paint(tab, "Fine", "56", "430,440 740,420")
   expect pair_counts(tab)[2] == 19
   expect has_thread(tab, 432.0 - 23.0, y: 441.0) and has_thread(tab, 459.0 - 23.0, y: 445.0)
+}
+
+test "a broad stripe that turns tightly on a seam is one pair, and all of it can be pointed at" {
+  tab = open_broad_with("300,400 290,410 280,420")
+  expect pair_counts(tab)[4] == 2 and tab.texts(css("h2")) == ["16 matched pairs"]
+  tab.type("Pull apart", "0")
+  expect inks(tab, "270,415") == "#"
+  for place in points("278,422 282,422 290,423") {
+    at = on_screen(tab, place)
+    tab.point_at(css(".sheet canvas"), at.x, at.y)
+    expect inks(tab, "270,415") == "?"
+  }
 }
