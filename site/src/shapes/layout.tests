@@ -1,12 +1,13 @@
 import random
 import ../rules/cloth { Cloth, SpacingMap }
-import ../rules/geometry { Disc }
+import ../rules/geometry { Disc, span_of }
 import ../rules/stripe { Dab, Stripe }
 import ../stripes/design { mark }
 import ../stripes/grow { coat_for, doodle }
 import ../stripes/guide { depth_at }
 import ../stripes/samples
-import ./curves { distance_to_line, heading_at, length_of, resampled }
+import ./bands { turning_dabs }
+import ./curves { distance_to_line, heading_at, is_filled, length_of, resampled }
 
 fn Piece.stripes_at(self, place: Vector) -> List<Int> {
   @prints.filter(print => is_inside(place, print.band)).map(print => print.stripe)
@@ -137,10 +138,14 @@ fn stripe_near(walk: [Vector], edit rng: random.Rng) -> Stripe {
   Stripe { dabs, seed: 15 }
 }
 
+fn bare_coat() -> Coat {
+  Coat(Cloth { spacing: SpacingMap.of(_ => 200), plain_areas: [], stitches: suit.stitches })
+}
+
 fn try_single_stripes(seed: u32) {
   var rng = random.new(seed)
   walks = seam_walks()
-  bare = Coat(Cloth { spacing: SpacingMap.of(_ => 200), plain_areas: [], stitches: suit.stitches })
+  bare = bare_coat()
   for _ in 0..40 {
     var coat = copy bare
     if coat.add(stripe_near(walks[rng.below(5)], edit rng)) {
@@ -158,4 +163,33 @@ test "the threads match a stripe of any width, at any angle, anywhere along a se
 test "a thread isn't tied to a speck of ink at the outline" {
   try_single_stripes(25957)
   try_single_stripes(707236162)
+}
+
+// How many times the stripe meets the seam, by README.md's rule of four stitches.
+fn visits_by(stripe: Stripe, seam: Seam) -> Int {
+  band = band_around(stripe.dabs)
+  meets = List.filled_by(seam.stitches.size, at => {
+    is_filled(Vector.of(seam.stitches[at]), band) or stripe.crosses(span_of(seam.stitches, at))
+  })
+
+  List.filled_by(meets.size, at => meets[at] and not meets[max(at - 4, 0)..at].has(true))
+    .count(is_arriving => is_arriving)
+}
+
+test "a stripe that turns on a seam has a thread for each visit, and all its ink can be pointed at" (
+  seed: u32,
+) {
+  set_time_limit(120s)
+  var rng = random.new(seed), coat = bare_coat()
+  turn = Vector.of(suit.stitches[rng.below(suit.stitches.size)])
+    + xy(rng.normal(), rng.normal()) * 12.0
+  stripe = Stripe { dabs: turning_dabs(turn, edit rng), seed: 0 }
+  if not coat.add(stripe) { return }
+  (layout, band) = (Layout.of(coat), band_around(stripe.dabs))
+  expect layout.matches.map(it => it.joins.size) == suit.seams.map(seam => visits_by(stripe, seam))
+  for _ in 0..100 {
+    place = turn + xy(rng.normal(), rng.normal()) * 20.0
+    is_inked = is_filled(place, band) and is_filled(place, suit.outline)
+    expect layout.stripe_at(place, 0.0) == if is_inked { some(0) } else { none }
+  }
 }
