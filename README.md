@@ -70,7 +70,7 @@ For the five pieces in the Seams step:
 
 - A stripe has exactly one partner across a seam. Where its dabs cover a stitch, or its middle crosses, both pieces have that stripe there and no other. A stretch of stripe that has no width at all doesn't count.
 - Each place where a stripe's middle crosses a seam belongs to exactly one of that stripe's pairs. Each pair's stripe is on both its pieces, once.
-- Each pair is one whole visit of a stripe to the seam, by the rule of four stitches, and its thread is tied on that visit. **Finding which stitches a stripe is drawn on is only tested,** and can go wrong where a broad stripe turns tightly. One visit can then count as two pairs (see REVIEWS.md).
+- Each pair is one whole visit of a stripe to the seam, by the rule of four stitches, and its thread is tied on that visit. **Finding which stitches a stripe is drawn on is only tested.**
 
 For the cloth in the Cut step:
 
@@ -90,7 +90,7 @@ When a design is offered to the herd, a new zebra gets it just when it has a Dir
 - That it fills the cloth, since a bare suit would keep every proved rule. On doodles and circles, no place that's tried is over one and a half spacings from a stripe, except within a spacing of a plain mark or 7 pixels of a seam.
 - Just where a broad or fine mark changes the spacing, and that a seam's stitches go right up to the outline.
 - That the bands that are drawn keep the rules as the dabs do. A broad one can have a small white hole at a tight turn (see REVIEWS.md).
-- Working out whether a stripe is drawn on a stitch, and where two lines cross. The claims about threads share those helpers with the code.
+- Working out whether a stripe is drawn on a stitch, and where two lines cross. The claims about threads share those helpers with the code. The first is compared with a separate model of what a canvas fills, and so are the threads and pointing, for stripes that turn tightly on a seam.
 - That no pair is missed where only a stripe's edge lies on a seam. The threads are compared with the drawn shapes, for bold and thin doodles and for single stripes of any width and angle.
 - That all ten pieces are laid out whenever the widest fits, and their sizes. That a cutting line is one allowance outside its sewing line, to a tenth of a millimeter before it's rounded, and that the marks lie between the two.
 - That a piece shows the coat on both sides of its sewing line, runs its stripes on past the outline, and leaves plain marks bare. In an allowance there's no ink but the coat's own bands and the dabs at their ends, so that rests on the coat's rules.

@@ -78,15 +78,19 @@ pub fn distance_to_line(point: Vector, line: [Vector]) -> F64 {
   least
 }
 
+// Whether a canvas or an SVG would fill this point. They do if the outline goes round it at all,
+// even twice, as where a stripe overlaps itself in a tight turn.
 pub fn is_inside(point: Vector, outline: [Vector]) -> Bool {
-  var crossings = 0
+  var times_round = 0
   for at, to in outline {
     from = outline[(at + outline.size - 1) % outline.size]
     if (from.y > point.y) == (to.y > point.y) { continue }
-    if from.toward(to, (point.y - from.y) / (to.y - from.y)).x > point.x { crossings += 1 }
+    if from.toward(to, (point.y - from.y) / (to.y - from.y)).x > point.x {
+      times_round += if to.y > from.y { 1 } else { -1 }
+    }
   }
 
-  crossings % 2 == 1
+  times_round != 0
 }
 
 // The smallest upright box that holds some points.

@@ -172,7 +172,8 @@ fn visits_by(stripe: Stripe, seam: Seam) -> Int {
     is_filled(Vector.of(seam.stitches[at]), band) or stripe.crosses(span_of(seam.stitches, at))
   })
 
-  List.filled_by(meets.size, at => meets[at] and not meets[max(at - 4, 0)..at].has(true))
+  List
+    .filled_by(meets.size, at => meets[at] and not meets[max(at - 4, 0)..at].has(true))
     .count(is_arriving => is_arriving)
 }
 
@@ -181,8 +182,8 @@ test "a stripe that turns on a seam has a thread for each visit, and all its ink
 ) {
   set_time_limit(120s)
   var rng = random.new(seed), coat = bare_coat()
-  turn = Vector.of(suit.stitches[rng.below(suit.stitches.size)])
-    + xy(rng.normal(), rng.normal()) * 12.0
+  turn =
+    Vector.of(suit.stitches[rng.below(suit.stitches.size)]) + xy(rng.normal(), rng.normal()) * 12.0
   stripe = Stripe { dabs: turning_dabs(turn, edit rng), seed: 0 }
   if not coat.add(stripe) { return }
   (layout, band) = (Layout.of(coat), band_around(stripe.dabs))
