@@ -1,6 +1,8 @@
 import random
 import test_tabs { BrowserTab, css, open_tab, role }
-import ../helpers { each_line_switch, first_visit, inks, open_with, saved_design, stroke, upright }
+import ../helpers {
+  each_line_switch, first_visit, inks, open_broad_with, open_with, saved_design, stroke, upright,
+}
 import ../shapes/vector { Vector, xy }
 import ../stripes/design { Style }
 import ../stripes/grow { coat_for, on_each_line }
@@ -106,6 +108,10 @@ test "two tabs share the switch, and keep each other's changes" {
   stroke(first, "200,300 300,400")
   second.click(each_line_switch)
   expect first.is_checked(each_line_switch) and saved_design(first).marks.size == 2
+}
+
+test "a broad stripe has no wedge cut out of it where its fork kinks" {
+  expect inks(open_broad_with("310,470 350,450 390,430"), "357,420 350,427") == "##"
 }
 
 // Draws a line on the rump, and then drags down the front leg from 622,500 in steps of 2.

@@ -1,7 +1,7 @@
 import test_tabs { BrowserTab, css, open_tab, role }
 import ../cutting/plan { Piece, Side }
 import ../cutting/printout { is_inked, paths_in }
-import ../helpers { each_line_switch, open_with, saved_design, stroke, upright }
+import ../helpers { each_line_switch, open_broad_with, open_with, saved_design, stroke, upright }
 import ../shapes/vector { xy }
 import ../stripes/samples
 
@@ -198,4 +198,14 @@ test "with a stripe on each line, the rump's line has one on both sides of the c
 
   drawn = tab.attribute(css("#close-up .stripes"), "d") else panic("a piece is shown close up")
   expect file.contains(drawn)
+}
+
+test "a broad stripe's tight turn is printed solid on both back legs" {
+  set_time_limit(120s)
+  tab = open_broad_with("340,460 320,490 300,520")
+  tab.click(role(:tab, "Cut"))
+  file = saved_file(tab)
+  for side in Side.all {
+    expect is_inked(file, Piece { part: :back_leg, side }, xy(226.0, 470.0))
+  }
 }

@@ -5,7 +5,7 @@ import ../helpers {
   upright,
 }
 import ../rules/stripe { Stripe }
-import ../shapes/suit
+import ../shapes/suit { Part }
 import ../stripes/design { Design, Style }
 import ../stripes/grow { coat_for }
 import ../stripes/guide { depth_at }
@@ -77,7 +77,7 @@ test "one stripe can be followed across its seam with the keyboard" {
   expect tab.count(css(".seams [aria-pressed=true]")) == 0
 }
 
-fn saved_rump(tab: BrowserTab) -> List<List<Vector>> {
+fn saved_bands(tab: BrowserTab, part: Part) -> List<List<Vector>> {
   tab.click("Save the pattern")
   [file] = tab.downloads() else panic("there should be one download")
   paths = file.text()
@@ -89,13 +89,13 @@ fn saved_rump(tab: BrowserTab) -> List<List<Vector>> {
     )
   expect file.name == "zebra-suit.svg" and paths.size == 5
 
-  paths[2].split_text("ZM").list().map(band => points(band))
+  paths[Int(part)].split_text("ZM").list().map(band => points(band))
 }
 
 test "the saved pattern has each part, with its stripes" {
   tab = open_with(upright())
   tab.click(role(:tab, "Seams"))
-  rump = saved_rump(tab)
+  rump = saved_bands(tab, :rump)
   expect rump.count(band => is_inside(xy(277.0, 350.0), band)) == 1
   expect rump.count(band => is_inside(xy(292.0, 350.0), band)) == 0
 }
@@ -105,7 +105,7 @@ test "with a stripe on each line, the rump's line has one in the parts and the s
   if is_on { tab.click(each_line_switch) }
   tab.click(role(:tab, "Seams"))
   expect inks(tab, "212,363") == if is_on { "#" } else { "." }
-  expect saved_rump(tab).any(band => is_inside(xy(296.0, 391.0), band)) == is_on
+  expect saved_bands(tab, :rump).any(band => is_inside(xy(296.0, 391.0), band)) == is_on
 }
 
 fn paint(tab: BrowserTab, brush: Str, size: Str, line: Str) {
@@ -239,4 +239,13 @@ test "a broad stripe that turns tightly on a seam is one pair, and all of it can
     tab.point_at(css(".sheet canvas"), at.x, at.y)
     expect inks(tab, "270,415") == "?"
   }
+}
+
+test "a broad stripe has no hole at a tight turn, on the suit, its parts or the saved pattern" {
+  tab = open_broad_with("340,460 320,490 300,520")
+  expect inks(tab, "226,470") == "#" and tab.is_visible("36 stripes, 1 fork")
+  tab.click(role(:tab, "Seams"))
+  tab.type("Pull apart", "0")
+  expect inks(tab, "226,470") == "#"
+  expect saved_bands(tab, :back_leg).any(band => is_inside(xy(226.0, 470.0), band))
 }
