@@ -31,6 +31,7 @@ It's written in Stet, whose pages are experimental. It has only been tried in Ch
 
 - **Black stripes never cross one another.** Nor does one cross itself. They touch only at a fork, where one runs into its neighbor, for at most four spacings, and stops short of that one's middle.
 - **They never enter an area marked plain,** whatever is painted over it later.
+- **A stripe is solid black from edge to edge,** however tightly it turns.
 - **A new stripe starts only where the gap exceeds the local spacing.** Both are measured from the middles of stripes. A switch on the page shows each start, with a ring of that size.
 - **Every stripe that reaches a seam has exactly one partner on the other side.** No stripe ends or forks at a seam. The seams are the five between the pieces. The suit's far side is the mirror image of the near one, so along the outline a stripe meets its own reflection.
 - **A stripe has one thread, and counts as one pair, each time that it meets a seam,** however thin it is. It meets a seam wherever its middle crosses, or its ink lies on a stitch. The stitches are 2 pixels apart, with a last one at the outline, so ink that only grazes the seam between two of them doesn't count. Ink that stays on the seam, or leaves it and is back within four stitches, is still the same pair.
@@ -89,7 +90,7 @@ When a design is offered to the herd, a new zebra gets it just when it has a Dir
 - That a fork's ink joins its host's, however thin they are. The proof only brings their middles close.
 - That it fills the cloth, since a bare suit would keep every proved rule. On doodles and circles, no place that's tried is over one and a half spacings from a stripe, except within a spacing of a plain mark or 7 pixels of a seam.
 - Just where a broad or fine mark changes the spacing, and that a seam's stitches go right up to the outline.
-- That the bands that are drawn keep the rules as the dabs do. A broad one can have a small white hole at a tight turn (see REVIEWS.md).
+- That the bands that are drawn keep the rules as the dabs do. And that they're black from edge to edge, which is tried on turns and kinks of any angle, and on the broadest doodles.
 - Working out whether a stripe is drawn on a stitch, and where two lines cross. The claims about threads share those helpers with the code. The first is compared with a separate model of what a canvas fills, and so are the threads and pointing, for stripes that turn tightly on a seam.
 - That no pair is missed where only a stripe's edge lies on a seam. The threads are compared with the drawn shapes, for bold and thin doodles and for single stripes of any width and angle.
 - That all ten pieces are laid out whenever the widest fits, and their sizes. That a cutting line is one allowance outside its sewing line, to a tenth of a millimeter before it's rounded, and that the marks lie between the two.

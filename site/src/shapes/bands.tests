@@ -42,6 +42,18 @@ fn kinked_dabs(kink: Vector, edit rng: random.Rng) -> List<Dab> {
 
 fn middle_of(dabs: [Dab]) -> List<Vector> { dabs.map(dab => Vector.of(dab.ink.center)) }
 
+// Two corners of the band that are on the dab's rim, straight across from each other.
+pub fn corners_across(dab: Dab, band: [Vector]) -> List<Vector>? {
+  (center, radius) = (Vector.of(dab.ink.center), F64(dab.ink.radius) / tenths)
+  on_the_rim = band.filter(corner => (corner.distance_to(center) - radius).abs() < 0.001)
+  for corner in on_the_rim {
+    other = on_the_rim.first_where(other => corner.toward(other, 0.5).distance_to(center) < 0.001)
+    if other is some(across) { return [corner, across] }
+  }
+
+  none
+}
+
 // The white places on the lines that go straight across the stripe at each dab but its ends.
 fn white_across(dabs: [Dab]) -> List<Vector> {
   (band, middle) = (band_around(dabs), middle_of(dabs))

@@ -1,6 +1,7 @@
 import random
 import ../stripes/grow { coat_for, doodle, pokes_into }
 import ../stripes/guide { depth_at }
+import ./bands { corners_across }
 import ./curves { distance_to_line, is_inside, resampled }
 import ./pose { any_pose }
 
@@ -12,11 +13,10 @@ test "with half the detail, each stripe keeps to its place, and out of plain mar
   bands = Hide.of(coat).bands
   expect bands.size == coat.stripes.size
   for number, band in bands {
-    middle = coat.stripes[number].dabs.map(dab => Vector.of(dab.ink.center))
-    halfway = List.filled_by(band.size / 2, at => band[at].toward(band[band.size - 1 - at], 0.5))
-    for at, place in middle {
-      is_skipped = at % 2 == 1 and at < middle.size - 1
-      expect is_skipped or place.distance_to(halfway[(at + 1) / 2]) < 0.001
+    dabs = coat.stripes[number].dabs
+    for at, dab in dabs {
+      is_skipped = at % 2 == 1 and at < dabs.size - 1
+      expect is_skipped or corners_across(dab, band) is not none
     }
   }
 

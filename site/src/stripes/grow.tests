@@ -1,7 +1,7 @@
 import codec
 import random
 import sha256
-import ../shapes/bands { band_around }
+import ../shapes/bands { band_around, corners_across }
 import ../shapes/curves { distance_to_line, is_inside, points, resampled }
 import ../shapes/suit
 import ../shapes/vector { Vector, xy }
@@ -221,10 +221,9 @@ fn loose_forks(coat: Coat) -> List<Vector> {
   var loose = List<Vector>()
   for stripe in coat.stripes {
     band = band_around(stripe.dabs)
-    for at in [0, stripe.dabs.size - 1] {
-      end = stripe.dabs[at]
+    for end in [stripe.dabs[0], stripe.dabs[stripe.dabs.size - 1]] {
       host = band_around(coat.stripes[end.host else continue].dabs)
-      blunt_end = resampled([band[at], band[band.size - 1 - at]], 0.1)
+      blunt_end = resampled(corners_across(end, band) else panic("a band has its ends"), 0.1)
       is_whole = stripe.dabs.all(dab => dab.host is none or dab.ink.radius > 0)
       if not (is_whole and blunt_end.any(place => is_inside(place, host))) {
         loose.push(Vector.of(end.ink.center))
