@@ -17,7 +17,7 @@ fn upright(spacing: design.BaseSpacing = 30) -> Design {
 }
 
 // Where the stripes' middle lines cross a level line, from left to right.
-fn crossings(coat: Coat, y: F64, left: F64, right: F64) -> List<F64> {
+pub fn crossings(coat: Coat, y: F64, left: F64, right: F64) -> List<F64> {
   var found = List<F64>()
   for stripe in coat.stripes {
     for at in 1..stripe.dabs.size {
@@ -95,7 +95,7 @@ fn wandering_line(edit rng: random.Rng) -> List<Spot> {
   spots
 }
 
-fn has_every_proposal(design: Design) -> Bool {
+pub fn has_every_proposal(design: Design) -> Bool {
   coat_for(design).stripes == proposals(design, Guide.of(design))
 }
 
@@ -217,7 +217,7 @@ test "a fork ends inside its host's ink" (seed: u32) {
 }
 
 // The ends that are counted as forks, but where the drawn stripe is cut off or misses its host.
-fn loose_forks(coat: Coat) -> List<Vector> {
+pub fn loose_forks(coat: Coat) -> List<Vector> {
   var loose = List<Vector>()
   for stripe in coat.stripes {
     band = band_around(stripe.dabs)
@@ -269,7 +269,7 @@ test "what's drawn keeps the rules" (seed: u32) {
 }
 
 // The proofs are about dabs. This looks at the shapes that are drawn, without the rules' helpers.
-fn expect_drawing_keeps_the_rules(design: Design) {
+pub fn expect_drawing_keeps_the_rules(design: Design) {
   coat = coat_for(design)
   bands = coat.stripes.map(stripe => band_around(stripe.dabs))
   middles = coat.stripes.map(stripe => stripe.dabs.map(dab => Vector.of(dab.ink.center)))
@@ -342,6 +342,16 @@ fn fingerprint(design: Design) -> Text {
   }
 
   codec.hex(sha256.sha256(text)[..6])
+}
+
+// This one leaves out the stripes' widths, since a stripe may thin to make room for a new one.
+pub fn fingerprint_of_middles(stripes: [Stripe]) -> Text {
+  lines = stripes.map(stripe => {
+    dabs = stripe.dabs.map(dab => "{dab.ink.center.x},{dab.ink.center.y},{dab.host else -1}")
+    "{stripe.seed}: {dabs.join(" ")}"
+  })
+
+  codec.hex(sha256.sha256(lines.join("\n"))[..6])
 }
 
 // Someone may have had these printed, so not one dab may move. The fingerprints were taken before

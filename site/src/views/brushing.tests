@@ -114,6 +114,19 @@ test "a broad stripe has no wedge cut out of it where its fork kinks" {
   expect inks(open_broad_with("310,470 350,450 390,430"), "357,420 350,427") == "##"
 }
 
+test "a strip between two plain marks is striped" {
+  tab = first_visit()
+  for button in ["Show my marks", "Blank suit"] { tab.click(button) }
+  tab.type("Spacing", "48")
+  tab.press("enter")
+  stroke(tab, "400,300 400,400 400,500")
+  tab.click("Plain")
+  for y in [330, 475] { stroke(tab, "100,{y} 800,{y}") }
+  level = inks(tab, List.filled_by(54, at => "{150 + at * 10},402").join(" "))
+  expect level.replace("?", "").split_text(".#").list().size > 7
+  expect inks(tab, "400,368 400,402 400,437") == ".#."
+}
+
 // Draws a line on the rump, and then drags down the front leg from 622,500 in steps of 2.
 fn drag_down_the_leg(last_y: Int) -> BrowserTab {
   tab = first_visit()
