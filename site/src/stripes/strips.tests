@@ -1,7 +1,14 @@
-import ./design { Design, Style, mark }
+import random
+import ../rules/stripe { Stripe }
+import ../shapes/curves { distance_to_line, heading_at, resampled }
+import ../shapes/suit
+import ../shapes/vector { Vector, tenths, xy }
+import ./design { Brush, BrushRadius, Design, Mark, Spot, Style, mark }
 import ./grow {
-  coat_for, crossings, expect_drawing_keeps_the_rules, fingerprint_of_middles, on_each_line,
+  coat_for, crossings, expect_drawing_keeps_the_rules, fingerprint_of_middles, has_every_proposal,
+  loose_forks, on_each_line,
 }
+import ./guide { depth_at }
 
 fn between_marks(spacing: design.BaseSpacing, upper: Int, lower: Int) -> Design {
   plain = [upper, lower].map(y => mark(:plain, "100,{y} 800,{y}", radius: 40))
@@ -20,4 +27,113 @@ test "a strip between two plain marks gets stripes, and the others stay where th
   expect fingerprint_of_middles(coat.stripes[..earlier]) == known
   expect crossings(coat, 402.0, 150.0, 680.0).size >= fewest
   expect_drawing_keeps_the_rules(design)
+}
+
+// A design, with the line down the middle of a strip that it leaves unpainted.
+data Strip { design: Design, middle: List<Vector>, width: F64 }
+
+fn along(line: [Vector], aside: F64, brush: Brush, radius: BrushRadius) -> Mark {
+  spots =
+    List.filled_by(line.size, at => Spot.near(line[at] + heading_at(line, at).sideways() * aside))
+  Mark { brush, radius, spots }
+}
+
+// It's often as narrow and as short as can be, level or upright, and has the stripes running
+// straight along it or across it. One in four has the outline of the suit's back for one of its
+// sides.
+fn any_strip(seed: u32) -> Strip {
+  var rng = random.new(seed)
+  way = Vector.at_angle([0.0, 1.5708, rng.float() * 6.3][rng.below(3)])
+  flow = way.turned([0.0, 1.5708, 1.5708, rng.float() * 6.3][rng.below(4)])
+  (spacing, boldness) = ([48, 18 + rng.below(31)][rng.below(2)], 25 + rng.below(51))
+  style = Style {
+    spacing,
+    boldness,
+    waviness: rng.below(2) * rng.below(101),
+    seed,
+    stripes_each_line: rng.below(2) == 0,
+  }
+
+  // The extra pixel is for the rounding of the marks.
+  (width, radius) = (41.0 + F64(rng.below(2) * rng.below(60)), 12 + rng.below(45))
+  (aside, is_on_the_back) = (width / 2.0 + F64(radius), rng.below(4) == 0)
+  (brush, scale) = [
+    (Brush.broad, 1.6),
+    (Brush.fine, 0.58),
+    (Brush.direction, 1.0),
+    (Brush.direction, 1.0),
+  ][rng.below(4)]
+  length = max([3.0 * F64(spacing) * scale, 320.0][rng.below(2)], width)
+  center = xy(280.0 + rng.float() * 380.0, 340.0 + rng.float() * 160.0)
+  middle = if is_on_the_back {
+    back = resampled(suit.outline, 12.0).filter(place => place.x < 780.0 and place.y < 300.0)
+    along(back.sorted_by(place => place.x.to_int_clamped(0, 1000)), width / 2.0, :plain, 12).line()
+  } else {
+    resampled([center - way * (length / 2.0), center + way * (length / 2.0)], 12.0)
+  }
+
+  var marks: List<Mark> = [along([center - flow * 60.0, center + flow * 60.0], 0.0, :direction, 30)]
+  if brush != :direction { marks.push(along(middle, 0.0, brush, 56)) }
+  marks.push(along(middle, aside, :plain, radius))
+  if not is_on_the_back {
+    marks.push(along(middle, -aside, :plain, radius))
+    for end in [
+      center - way * (length / 2.0 + F64(radius)),
+      center + way * (length / 2.0 + F64(radius)),
+    ] {
+      marks.push(
+        along([end - way.sideways() * aside, end + way.sideways() * aside], 0.0, :plain, radius)
+      )
+    }
+  }
+
+  Strip { design: Design { marks, style }, middle, width }
+}
+
+// The places down the strip's middle that are far from all of its own stripes. A seam can keep a
+// stripe a little farther off. No stripe may start within a spacing of one beyond the marks, so
+// places that are that near to one don't count.
+fn bare_places(strip: Strip) -> List<Vector> {
+  coat = coat_for(strip.design)
+  inked = coat.stripes.flat_map(
+    stripe => stripe.dabs.filter(dab => dab.ink.radius >= 5).map(dab => Vector.of(dab.ink.center))
+  )
+  all = coat.stripes.flat_map(stripe => stripe.dabs.map(dab => Vector.of(dab.ink.center)))
+  own = inked.filter(place => distance_to_line(place, strip.middle) < strip.width / 2.0)
+  beyond = all.filter(place => distance_to_line(place, strip.middle) > strip.width / 2.0)
+  plain_marks = strip.design.marks_of(:plain)
+  resampled(strip.middle, 5.0).filter(place => {
+    spacing = F64(coat.cloth.spacing.at(place.point())) / tenths
+    farthest = spacing * 1.25 + if suit.distance_to_seam(place) < spacing { 7.0 } else { 0.0 }
+    depth_at(place) >= 19.0
+      and plain_marks.all(plain => distance_to_line(place, plain.line()) >= plain.reach() + 19.0)
+      and own.all(other => other.distance_to(place) > farthest)
+      and beyond.all(other => other.distance_to(place) > spacing + 2.0)
+  })
+}
+
+test "any strip that's 40 pixels wide and three spacings long is striped from end to end" (
+  seed: u32,
+) {
+  set_time_limit(120s)
+  expect bare_places(any_strip(seed)) == []
+}
+
+test "the stripes of any strip keep the rules" (seed: u32) {
+  set_time_limit(120s)
+  design = any_strip(seed).design
+  expect has_every_proposal(design) and loose_forks(coat_for(design)) == []
+  expect_drawing_keeps_the_rules(design)
+}
+
+// The counts and the fingerprint were taken while strips could stay bare.
+test "a strip's stripes move none that a design had before" {
+  set_time_limit(120s)
+  counts = [29, 23, 21, 28, 37, 37, 26, 24, 27, 32, 17, 39, 33, 42, 36, 19]
+  var earlier = List<Stripe>()
+  for seed, count in counts {
+    earlier.extend(coat_for(any_strip(u32(seed)).design).stripes[..count])
+  }
+
+  expect fingerprint_of_middles(earlier) == "ed2c6abf79e3"
 }
