@@ -20,7 +20,8 @@ It's written in Stet, whose pages are experimental. It has only been tried in Ch
 
 ## Limits
 
-- **A small patch may stay bare.** A stripe is left out if it would be a speck, or would end at a seam. So fine stripes can leave a gap of about two and a half spacings beside a seam, and an island some 30 pixels wide among plain marks may get none.
+- **A patch that's under 40 pixels wide, or under three local spacings long, may stay bare.** No stripe may end at a seam, so fine stripes can also leave a gap of about two and a half spacings beside one, or be only hairs there.
+- **A strip stays bare where all of it is within one spacing of stripes beyond its plain marks,** since no stripe may start there. That takes thin plain marks, and a spacing that's been painted Broad.
 - **A line's middle can still be white with *A stripe on each line*.** The rules below say when, and the page doesn't mention it. The usual cause is an earlier line's stripe that passes within one spacing, which isn't cut short to make room. On a line that's drawn as a ring, the stripe may start beside its own tip, where it's thin.
 - **Undo doesn't outlast a reload.** *Blank suit* and then a reload loses a design that no zebra wears.
 - **Saving may not outlast a crash.** A browser that's killed can lose its latest changes, and a save that can't be read gives way to the starter without a word.
@@ -33,15 +34,16 @@ It's written in Stet, whose pages are experimental. It has only been tried in Ch
 - **They never enter an area marked plain,** whatever is painted over it later.
 - **A stripe is solid black from edge to edge,** however tightly it turns.
 - **A new stripe starts only where the gap exceeds the local spacing.** Both are measured from the middles of stripes. A switch on the page shows each start, with a ring of that size.
+- **Unpainted cloth that's at least 40 pixels wide and three local spacings long gets stripes,** about as far apart as elsewhere, however short that makes them. The short ones go on bare cloth beside plain marks, after all the others. So they move none, though their neighbors may thin to make room. A smaller bare patch can get one too.
 - **Every stripe that reaches a seam has exactly one partner on the other side.** No stripe ends or forks at a seam. The seams are the five between the pieces. The suit's far side is the mirror image of the near one, so along the outline a stripe meets its own reflection.
 - **A stripe has one thread, and counts as one pair, each time that it meets a seam,** however thin it is. It meets a seam wherever its middle crosses, or its ink lies on a stitch. The stitches are 2 pixels apart, with a last one at the outline, so ink that only grazes the seam between two of them doesn't count. Ink that stays on the seam, or leaves it and is back within four stitches, is still the same pair.
 
 With *A stripe on each line*:
 
 - **A stripe starts at the middle of each Direction line.** Those stripes are grown first, in the order that you drew their lines, and the rest fill in around them. They follow the blended directions, the marks and the sliders as any other does, so they needn't hug your line. A line's middle is the middle one of the points that were kept as you drew it, so a very quick stroke can have it off center. A line ends where it leaves the mat, however far you drag on, unless you come back onto it.
-- **The rules above come first.** A line starts no stripe if its middle is within the local spacing of an earlier line's stripe, in or right beside a plain mark, or off the suit. Nor does it if its stripe would be a speck, or couldn't get clear of a seam. The later lines still get theirs.
+- **The rules above come first.** A line starts no stripe if its middle is within the local spacing of an earlier line's stripe, in or right beside a plain mark, or off the suit. Nor does it if its stripe would be a speck, or couldn't get clear of a seam. The later lines still get theirs. If that leaves its middle in a bare strip, the strip's first short stripe starts at or near it.
 - **The switch is part of the design.** Turning it is one step to undo. It outlasts a reload, a zebra wears it, and *Try on* brings it back. *Blank suit* leaves it as it is.
-- **While it's off, a design has just the stripes that it had before there was a switch.** It's off at a first visit, for the first four zebras, and in whatever was saved before.
+- **While it's off, a design has the stripes that it had before there was a switch,** and any short ones for its bare strips. It's off at a first visit, for the first four zebras, and in whatever was saved before.
 
 On the cloth:
 
@@ -86,9 +88,11 @@ When a design is offered to the herd, a new zebra gets it just when it has a Dir
 
 - That the tracer follows your lines, forks and tapers, and that none of its stripes is refused. That's tried on generated doodles, lines that double back, and forks inside tight turns.
 - That each line's middle starts a stripe, in order, when the switch is on and there's room. That's tried on doodles, and on lines that are crowded, on a plain mark, on a seam or off the suit.
-- That with the switch off, no stripe has moved. The five designs that come with the page and six doodles are compared, dab for dab, with fingerprints from before the switch. A design and a herd that were saved then are opened too.
+- That no stripe of a saved design has moved. The five designs that come with the page and six doodles are compared, dab for dab, with fingerprints of earlier pages, and so are the five designs' bands. For nineteen designs with a strip or a bare patch, the middle lines of the stripes that they had are compared. A design and a herd from before the switch are opened too.
 - That a fork's ink joins its host's, however thin they are. The proof only brings their middles close.
 - That it fills the cloth, since a bare suit would keep every proved rule. On doodles and circles, no place that's tried is over one and a half spacings from a stripe, except within a spacing of a plain mark or 7 pixels of a seam.
+- That strips get stripes. They're tried at any angle and spacing, down to the smallest size, across seams and beside the outline. No place down a strip's middle is over one and a quarter spacings from one of its stripes, or 7 pixels more near a seam, unless it's within a spacing of a stripe beyond the marks.
+- That dragging on past the mat's edge leaves a line as it was, and that an interrupted slider changes nothing. The touches are canceled in Chromium, and not on a real phone.
 - Just where a broad or fine mark changes the spacing, and that a seam's stitches go right up to the outline.
 - That the bands that are drawn keep the rules as the dabs do. And that they're black from edge to edge, which is tried on turns and kinks of any angle, and on the broadest doodles.
 - Working out whether a stripe is drawn on a stitch, and where two lines cross. The claims about threads share those helpers with the code. The first is compared with a separate model of what a canvas fills, and so are the threads and pointing, for stripes that turn tightly on a seam.
@@ -107,7 +111,7 @@ It's all in site/src.
 | Folder | Has |
 |-|-|
 | rules/ | The rules and their proofs, in whole numbers. Start with promises.stet and stripe.stet |
-| stripes/ | A design, the blend of its directions, and the tracer, which follows Jobard and Lefer's evenly spaced streamlines |
+| stripes/ | A design and its strokes, the blend of its directions, and the tracer, which follows Jobard and Lefer's evenly spaced streamlines |
 | shapes/ | The sewing pattern, the outlines of stripes, where they meet the seams, and the poses |
 | cutting/ | The settings, each piece's lines and marks, the search for a nest, and the file for printing. Start with plan.stet |
 | drill/ | The herd, its verdicts, and who is where during the trot |

@@ -361,11 +361,18 @@ test "designs keep the very stripes that they've had" {
   expect sample_designs.map(fingerprint)
     == ["b4aea287b814", "2c73e95f477b", "6443d40f91e3", "d9de764ad80e", "9432d2bc55fa"]
   for at, known in [
-    "e7d0343cc236", "95ef9a072c2c", "b9096a54e5f1", "b151d30506a4", "33eb14fb23d3", "54e0293b9457",
+    "95ef9a072c2c", "b9096a54e5f1", "b151d30506a4", "33eb14fb23d3", "54e0293b9457", "1013540649be",
   ] {
-    var rng = random.new(u32(at + 1))
-    expect fingerprint(doodle(edit rng, u32(at + 1))) == known
+    var rng = random.new(u32(at + 2))
+    expect fingerprint(doodle(edit rng, u32(at + 2))) == known
   }
+}
+
+test "a doodle with bare cloth between a plain mark and the outline only gains a stripe there" {
+  var rng = random.new(1)
+  stripes = coat_for(doodle(edit rng, 1)).stripes
+  expect stripes.size == 31 and fingerprint_of_middles(stripes[..30]) == "586c486a0b70"
+  expect Vector.of(stripes[30].start()).distance_to(xy(130.0, 368.0)) < 10.0
 }
 
 pub fn on_each_line(design: Design) -> Design {

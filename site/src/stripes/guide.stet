@@ -13,7 +13,7 @@ const broad_percent = 160
 const fine_percent = 58
 
 // No stripe is wide enough to notice a plain area that's farther off than this.
-const plenty_of_room = 60.0
+pub const plenty_of_room = 60.0
 
 const depths = Field { values: corners().map(depth_in_suit) }
 

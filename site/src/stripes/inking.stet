@@ -91,7 +91,7 @@ fn radii_of(sketch: Sketch, guide: Guide, tapers: [List<F64>], number: Int) -> L
     at => min(shares[at] * fullest, room_for(sketch.lines[number], at, guide)),
   )
   var radii = shares.map(share => share * F64(guide.style.boldness) / 100.0)
-  for _ in 0..smoothing_passes {
+  for _ in 0..passes_for(sketch.lines[number], guide) {
     radii = List.filled_by(radii.size, at => {
       thinnest = if sketch.lines[number].host_at(at) is none { 0.0 } else { thinnest_fork }
       min(max(average_around(radii, at), thinnest), limits[at])
@@ -99,6 +99,11 @@ fn radii_of(sketch: Sketch, guide: Guide, tapers: [List<F64>], number: Int) -> L
   }
 
   radii
+}
+
+// Each pass spreads a tip's thinness inward, so all of them would leave a short line only a hair.
+fn passes_for(line: Line, guide: Guide) -> Int {
+  if line.is_short(guide) { min(line.points.size / 2, smoothing_passes) } else { smoothing_passes }
 }
 
 // All ink keeps out of plain areas, and a stripe's ends and forks keep off the seams too.

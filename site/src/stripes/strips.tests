@@ -9,6 +9,7 @@ import ./grow {
   loose_forks, on_each_line,
 }
 import ./guide { depth_at }
+import ../rules/coat
 
 fn between_marks(spacing: design.BaseSpacing, upper: Int, lower: Int) -> Design {
   plain = [upper, lower].map(y => mark(:plain, "100,{y} 800,{y}", radius: 40))
@@ -90,14 +91,21 @@ fn any_strip(seed: u32) -> Strip {
   Strip { design: Design { marks, style }, middle, width }
 }
 
+// A short stripe only counts where it's a pixel wide. A longer one can be a hair if it's very fine,
+// but designs had those before, so they can't be made any wider.
+fn showing_of(stripe: Stripe, coat: coat.Coat) -> List<Vector> {
+  is_short = stripe.dabs.size * 400 < coat.cloth.spacing.at(stripe.start()) * 13
+  stripe.dabs
+    .filter(dab => dab.ink.radius >= 5 or not is_short)
+    .map(dab => Vector.of(dab.ink.center))
+}
+
 // The places down the strip's middle that are far from all of its own stripes. A seam can keep a
 // stripe a little farther off. No stripe may start within a spacing of one beyond the marks, so
 // places that are that near to one don't count.
 fn bare_places(strip: Strip) -> List<Vector> {
   coat = coat_for(strip.design)
-  inked = coat.stripes.flat_map(
-    stripe => stripe.dabs.filter(dab => dab.ink.radius >= 5).map(dab => Vector.of(dab.ink.center))
-  )
+  inked = coat.stripes.flat_map(stripe => showing_of(stripe, coat))
   all = coat.stripes.flat_map(stripe => stripe.dabs.map(dab => Vector.of(dab.ink.center)))
   own = inked.filter(place => distance_to_line(place, strip.middle) < strip.width / 2.0)
   beyond = all.filter(place => distance_to_line(place, strip.middle) > strip.width / 2.0)

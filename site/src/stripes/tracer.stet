@@ -9,6 +9,7 @@ import ./field { corners }
 import ./forks { bend_into, has_a_loop }
 import ./guide { Guide, depth_at }
 import ./sketch { End, Line, Sketch, seam_margin, step }
+import ./strips
 
 // A line ends when it comes within this share of the spacing of another.
 const crowding = 0.56
@@ -25,6 +26,9 @@ const plain_margin = 5.0
 // One half of a line, in order from beside its seed.
 data Arm { points: List<Vector>, end: End }
 
+// The second round goes back to the cloth that plain marks leave too narrow for the first.
+type Round = whole_cloth | bare_strips
+
 // The first seeds are tried in turn, before any line is started beside another.
 pub fn trace(guide: Guide, first_seeds: [Vector]) -> Sketch {
   var sketch = Sketch()
@@ -38,23 +42,33 @@ pub fn trace(guide: Guide, first_seeds: [Vector]) -> Sketch {
     }
   }
 
-  spread_from(edit sketch, guide, 0)
+  fill_gaps(edit sketch, guide, :whole_cloth)
+
+  // Short lines come after all the others, so that they can't move a stripe of a saved design.
+  for seed in first_seeds { try_in_strip(edit sketch, guide, seed) }
+  fill_gaps(edit sketch, guide, :bare_strips)
+  sketch
+}
+
+fn fill_gaps(edit sketch: Sketch, guide: Guide, round: Round) {
+  spread_from(edit sketch, guide, 0, round)
 
   // Plain areas can cut a part of the cloth off, so look everywhere for gaps that are still open.
   for place in corners() {
     next = sketch.lines.size
-    try_seed(edit sketch, guide, place)
-    spread_from(edit sketch, guide, next)
+    try_place(edit sketch, guide, place, round)
+    spread_from(edit sketch, guide, next, round)
   }
-
-  sketch
 }
 
 // Starts lines beside this one and each later one, until no gap is left next to any of them.
-fn spread_from(edit sketch: Sketch, guide: Guide, first_line: Int) {
+fn spread_from(edit sketch: Sketch, guide: Guide, first_line: Int, round: Round) {
   var next = first_line
   while next < sketch.lines.size {
-    for place in seeds_beside(sketch.lines[next], guide) { try_seed(edit sketch, guide, place) }
+    for place in seeds_beside(sketch.lines[next], guide) {
+      try_place(edit sketch, guide, place, round)
+    }
+
     next += 1
   }
 }
@@ -73,21 +87,42 @@ fn seeds_beside(line: Line, guide: Guide) -> List<Vector> {
   seeds
 }
 
+fn try_place(edit sketch: Sketch, guide: Guide, place: Vector, round: Round) {
+  match round {
+    :whole_cloth => try_seed(edit sketch, guide, place)
+    :bare_strips => try_in_strip(edit sketch, guide, place)
+  }
+}
+
+// A short line is left out here, since among long ones it would only be a speck.
 fn try_seed(edit sketch: Sketch, guide: Guide, place: Vector, stops_halfway_round: Bool = false) {
   seed = place.snapped()
-  if not is_open(sketch, guide, seed) { return }
-  if line_from(sketch, guide, seed, stops_halfway_round) is some(line) { sketch.add(line) }
+  if not is_open(sketch, guide, seed, plain_margin + guide.spacing(seed) * 0.2) { return }
+  line = line_from(sketch, guide, seed, stops_halfway_round) else return
+  if not line.is_short(guide) { sketch.add(line) }
 }
 
-fn is_open(sketch: Sketch, guide: Guide, seed: Vector) -> Bool {
+// In a bare strip, a line of any length will do. It starts as near to the place as it can, unless
+// it would be much longer from a little way off, as where it can then get over a seam.
+fn try_in_strip(edit sketch: Sketch, guide: Guide, place: Vector) {
+  if not strips.is_bare_at(place, sketch, guide) { return }
+  lines = strips.seeds_around(place)
+    .filter(seed => is_open(sketch, guide, seed, plain_margin + step))
+    .filter_map(seed => line_from(sketch, guide, seed, false))
+  best = lines.max_by(
+    line => min(line.length(), strips.narrowest) - 1.5 * line.start().distance_to(place)
+  ) else return
+  sketch.add(best)
+}
+
+fn is_open(sketch: Sketch, guide: Guide, seed: Vector, least_room: F64) -> Bool {
   if depth_at(seed) < 0.0 { return false }
-  (spacing, start) = (guide.spacing(seed), seed.point())
-  guide.room_at(seed) > plain_margin + spacing * 0.2
-    and sketch.near(seed, spacing + step)
-      .all(bead => leaves_gap(start, bead.place.point(), guide.cloth))
+  guide.room_at(seed) > least_room
+    and sketch.near(seed, guide.spacing(seed) + step)
+      .all(bead => leaves_gap(seed.point(), bead.place.point(), guide.cloth))
 }
 
-// It's none if the line would only be a speck.
+// It's none if either arm can't get anywhere that's clear of the seams.
 fn line_from(sketch: Sketch, guide: Guide, seed: Vector, stops_halfway_round: Bool) -> Line? {
   heading = guide.flow.heading(seed)
   first_arm = left_open(grow(sketch, guide, seed, heading, []), seed - heading * step, guide)
@@ -95,7 +130,6 @@ fn line_from(sketch: Sketch, guide: Guide, seed: Vector, stops_halfway_round: Bo
     try kept_off_seams(if stops_halfway_round { halfway_round(first_arm, seed) } else { first_arm })
   backward = try kept_off_seams(grow(sketch, guide, seed, heading * -1.0, forward.points))
   points = backward.points.reversed() + [seed] + forward.points
-  if F64(points.size) * step < guide.spacing(seed) * 1.3 { return none }
   Line { points, seed: backward.points.size, head: backward.end, tail: forward.end }
 }
 
