@@ -23,9 +23,14 @@ It's written in Stet, whose pages are experimental. It has only been tried in Ch
 - **A patch that's under 40 pixels wide, or under three local spacings long, may stay bare.** No stripe may end at a seam, so fine stripes can also leave a gap of about two and a half spacings beside one, or be only hairs there.
 - **A strip stays bare where all of it is within one spacing of stripes beyond its plain marks,** since no stripe may start there. That takes thin plain marks, and a spacing that's been painted Broad.
 - **A line's middle can still be white with *A stripe on each line*.** The rules below say when, and the page doesn't mention it. The usual cause is an earlier line's stripe that passes within one spacing, which isn't cut short to make room. On a line that's drawn as a ring, the stripe may start beside its own tip, where it's thin.
+- **A line may get no stripe at a hairpin's tip, or where another crosses its middle,** even if it's the first line.
 - **Undo doesn't outlast a reload.** *Blank suit* and then a reload loses a design that no zebra wears.
+- **Undo goes back 200 steps,** and a change in another tab ends it.
+- ***Try on* gives no zebra a design that has no Direction line.**
+- ***Bring back* does nothing once another zebra wears that design.**
 - **Saving may not outlast a crash.** A browser that's killed can lose its latest changes, and a save that can't be read gives way to the starter without a word.
 - **The nest is good, but not the shortest that there is.** The first settings take 7.4 m.
+- **Wider cloth, or a smaller suit, can take a little more length.**
 - **The printer has to honor SVG's clipping paths,** which trim the stripes to each cutting line. The file has only been drawn in Chromium, and never printed.
 
 ## The rules
@@ -41,7 +46,7 @@ It's written in Stet, whose pages are experimental. It has only been tried in Ch
 With *A stripe on each line*:
 
 - **A stripe starts at the middle of each Direction line.** Those stripes are grown first, in the order that you drew their lines, and the rest fill in around them. They follow the blended directions, the marks and the sliders as any other does, so they needn't hug your line. A line's middle is the middle one of the points that were kept as you drew it, so a very quick stroke can have it off center. A line ends where it leaves the mat, however far you drag on, unless you come back onto it.
-- **The rules above come first.** A line starts no stripe if its middle is within the local spacing of an earlier line's stripe, in or right beside a plain mark, or off the suit. Nor does it if its stripe would be a speck, or couldn't get clear of a seam. The later lines still get theirs. If that leaves its middle in a bare strip, the strip's first short stripe starts at or near it.
+- **The rules above come first.** A line starts no stripe if its middle is within the local spacing of an earlier line's stripe, in or right beside a plain mark, or off the suit. Nor does it if its stripe would be a speck, as at a hairpin's tip or a crossing, or couldn't get clear of a seam. The later lines still get theirs. If that leaves its middle in a bare strip, the strip's first short stripe starts at or near it.
 - **The switch is part of the design.** Turning it is one step to undo. It outlasts a reload, a zebra wears it, and *Try on* brings it back. *Blank suit* leaves it as it is.
 - **While it's off, a design has the stripes that it had before there was a switch,** and any short ones for its bare strips. It's off at a first visit, for the first four zebras, and in whatever was saved before.
 
