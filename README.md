@@ -21,7 +21,7 @@ It's written in Stet, whose pages are experimental. It has only been tried in Ch
 ## Limits
 
 - **A patch that's under 40 pixels wide, or under three local spacings long, may stay bare.** No stripe may end at a seam, so fine stripes can also leave a gap of about two and a half spacings beside one, or be only hairs there.
-- **A strip stays bare where all of it is within one spacing of stripes beyond its plain marks,** since no stripe may start there. That takes thin plain marks, and a spacing that's been painted Broad.
+- **A strip stays bare where all of it is within one spacing of stripes beyond its plain marks,** since no stripe may start there. It's only been seen with thin plain marks, on cloth that's painted Broad.
 - **A line's middle can still be white with *A stripe on each line*.** The rules below say when, and the page doesn't mention it. The usual cause is an earlier line's stripe that passes within one spacing, which isn't cut short to make room. On a line that's drawn as a ring, the stripe may start beside its own tip, where it's thin.
 - **A line may get no stripe at a hairpin's tip, or where another crosses its middle,** even if it's the first line.
 - **Undo doesn't outlast a reload.** *Blank suit* and then a reload loses a design that no zebra wears.

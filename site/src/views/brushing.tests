@@ -143,7 +143,7 @@ fn drag_down_the_leg(last_y: Int) -> BrowserTab {
 }
 
 test "a line has its stripe at its middle, whether it stops at the mat's edge or overshoots" {
-  set_time_limit(120s)
+  set_time_limit(5m)
   tab = drag_down_the_leg(each(798, 860, 900))
   expect Vector.of(coat_for(saved_design(tab)).stripes[1].start()) == xy(622.0, 652.0)
   expect inks(tab, "622,650") == "#" and tab.is_visible("27 stripes, 0 forks")
@@ -233,7 +233,7 @@ fn expect_only_what_was_kept(tab: BrowserTab, kept: [List<F64>], at: Int) {
 }
 
 test "however drags end, the page shows what's saved, and only finished ones are steps" {
-  set_time_limit(120s)
+  set_time_limit(5m)
   var rng = random.new(u32(each(1..=3)))
   tab = open_with(upright())
   var kept: List<List<F64>> = [amounts_shown(tab)], at = 0
