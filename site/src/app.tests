@@ -1,9 +1,9 @@
 import test_tabs { css, open_tab, wait }
-import ./helpers {
-  inks, move_along, on_screen, open_with, saved_design, start_stroke, stroke, suit, upright,
+import ./helpers/page {
+  inks, on_screen, open_with, paint, saved_design, set, start_stroke, stroke, suit, tally, upright,
 }
 import ./shapes/vector { xy }
-import ./stripes/design { Design, Style, mark }
+import ./stripes/design { Style, mark }
 import ./stripes/grow { coat_for }
 import ./stripes/samples
 
@@ -29,8 +29,7 @@ test "one line on a blank suit stripes all of it that way" {
 test "the plain brush keeps stripes out, until its mark is erased" {
   tab = open_with(upright())
   tab.click("Show my marks")
-  tab.click("Plain")
-  stroke(tab, "246,360 308,360")
+  paint(tab, "Plain", "40", "246,360 308,360")
   expect inks(tab, "246,360 277,330 308,390 277,480") == "...#"
 
   tab.click("Erase")
@@ -43,9 +42,7 @@ test "the plain brush keeps stripes out, until its mark is erased" {
 test "a mark has the brush and the size that were chosen" {
   tab = open_with(upright())
   expect tab.is_disabled("Brush size")
-  tab.click("Broad")
-  tab.type("Brush size", "20")
-  stroke(tab, "200,400")
+  paint(tab, "Broad", "20", "200,400")
   tab.click("Fine")
   stroke(tab, "600,400 600,500")
   expect saved_design(tab).marks[1..]
@@ -123,8 +120,7 @@ test "Undo can't wipe out another tab's stroke" {
 test "a slider's whole drag is one step to undo" {
   tab = open_with(upright())
   tab.click("Show my marks")
-  tab.type("Spacing", "40")
-  tab.press("enter")
+  set(tab, "Spacing", "40")
   expect inks(tab, "400,380 420,380 441,380 461,380 482,380") == "#.#.#"
   tab.click("Undo")
   expect inks(tab, "400,330 415,330 431,330 446,330 462,330") == "#.#.#"
@@ -150,9 +146,9 @@ test "the tally counts the stripes and their forks" {
   stripes = coat_for(samples.starter).stripes
   forks = stripes.count(stripe => stripe.dabs[0].host is not none)
     + stripes.count(stripe => stripe.dabs[stripe.dabs.size - 1].host is not none)
-  expect forks > 1 and tab.texts(css(".tally")) == ["{stripes.size} stripes, {forks} forks"]
+  expect forks > 1 and tally(tab) == "{stripes.size} stripes, {forks} forks"
   tab.click("Blank suit")
-  expect tab.texts(css(".tally")) == ["0 stripes, 0 forks"]
+  expect tally(tab) == "0 stripes, 0 forks"
 }
 
 test "stripes grow outward from the first one" {
@@ -189,7 +185,7 @@ test "a saved design that can't be read gives way to the starter" {
   tab = open_with(upright())
   tab.store(:local, "design", `{"marks":[{"brush":"plain","radius":9000,"spots":[]}]}`)
   tab.reload()
-  expect tab.texts(css(".tally"))[0].starts_with("{coat_for(samples.starter).stripes.size} stripes")
+  expect tally(tab).starts_with("{coat_for(samples.starter).stripes.size} stripes")
 }
 
 test "clicking about at random breaks nothing" {
@@ -216,8 +212,7 @@ test "the other mouse button leaves no mark" {
 
 test "a painted area is tinted, except while directions are being drawn" {
   tab = open_with(upright())
-  tab.click("Plain")
-  stroke(tab, "277,360")
+  paint(tab, "Plain", "40", "277,360")
   expect inks(tab, "277,360") == "?"
   tab.click("Direction")
   expect inks(tab, "277,360") == "."

@@ -1,7 +1,8 @@
 import random
 import test_tabs { BrowserTab, css, open_tab, role }
-import ../helpers {
-  each_line_switch, first_visit, inks, open_broad_with, open_with, saved_design, stroke, upright,
+import ../helpers/page {
+  each_line_switch, first_visit, inks, open_broad_with, open_unmarked, open_with, paint,
+  saved_design, set, stroke, tally, upright,
 }
 import ../shapes/vector { Vector, xy }
 import ../stripes/design { Style }
@@ -12,13 +13,12 @@ with test_tabs
 
 // Whether the switch is on, the tally, and the ink at the middle of the starter's second line.
 fn shown(tab: BrowserTab) -> (Bool, Text, Text) {
-  (tab.is_checked(each_line_switch), tab.texts(css(".tally"))[0], inks(tab, "296,391"))
+  (tab.is_checked(each_line_switch), tally(tab), inks(tab, "296,391"))
 }
 
 test "a stripe on each line is off at first, is one step to undo, and outlasts a reload" {
   set_time_limit(120s)
-  tab = first_visit()
-  tab.click("Show my marks")
+  tab = open_unmarked()
   off = shown(tab)
   expect off == (false, "62 stripes, 10 forks", ".")
 
@@ -41,14 +41,10 @@ test "a stripe on each line is off at first, is one step to undo, and outlasts a
 
 test "a second line gets its stripe until it's erased, and Blank suit leaves the switch on" {
   set_time_limit(120s)
-  tab = first_visit()
-  tab.click("Show my marks")
+  tab = open_unmarked()
   tab.click("Blank suit")
-  for (slider, amount) in [("Spacing", "30"), ("Waviness", "0")] {
-    tab.type(slider, amount)
-    tab.press("enter")
-  }
-
+  set(tab, "Spacing", "30")
+  set(tab, "Waviness", "0")
   stroke(tab, "300,320 300,400 300,480")
   stroke(tab, "560,320 560,400 560,480")
   expect inks(tab, "300,400 560,400") == "#."
@@ -73,8 +69,7 @@ test "a second line gets its stripe until it's erased, and Blank suit leaves the
 test "the sliders and new stripes leave the switch on, and are steps of their own" {
   tab = open_with(upright())
   tab.click(each_line_switch)
-  tab.type("Waviness", "50")
-  tab.press("enter")
+  set(tab, "Waviness", "50")
   tab.click("Same marks, new stripes")
   expect tab.is_checked(each_line_switch)
   tab.click("Undo")
@@ -115,13 +110,11 @@ test "a broad stripe has no wedge cut out of it where its fork kinks" {
 }
 
 test "a strip between two plain marks is striped" {
-  tab = first_visit()
-  for button in ["Show my marks", "Blank suit"] { tab.click(button) }
-  tab.type("Spacing", "48")
-  tab.press("enter")
+  tab = open_unmarked()
+  tab.click("Blank suit")
+  set(tab, "Spacing", "48")
   stroke(tab, "400,300 400,400 400,500")
-  tab.click("Plain")
-  for y in [330, 475] { stroke(tab, "100,{y} 800,{y}") }
+  for y in [330, 475] { paint(tab, "Plain", "40", "100,{y} 800,{y}") }
   level = inks(tab, List.filled_by(54, at => "{150 + at * 10},402").join(" "))
   expect level.replace("?", "").split_text(".#").list().size > 7
   expect inks(tab, "400,368 400,402 400,437") == ".#."
@@ -132,11 +125,8 @@ fn drag_down_the_leg(last_y: Int) -> BrowserTab {
   tab = first_visit()
   tab.resize(1280, 1100)
   for button in ["Show my marks", "Blank suit", each_line_switch] { tab.click(button) }
-  for (slider, amount) in [("Spacing", "30"), ("Waviness", "0")] {
-    tab.type(slider, amount)
-    tab.press("enter")
-  }
-
+  set(tab, "Spacing", "30")
+  set(tab, "Waviness", "0")
   stroke(tab, "300,320 300,400 300,480")
   stroke(tab, List.filled_by((last_y - 500) / 2 + 1, at => "622,{500 + at * 2}").join(" "))
   tab
@@ -162,9 +152,7 @@ fn start_sliding(tab: BrowserTab, slider: Str, amount: Int) {
 
 fn number_in(text: Text?) -> F64 { text?.to_float() else panic("a slider has numbers") }
 
-fn spacing_and_tally(tab: BrowserTab) -> Text {
-  "{tab.value("Spacing")}: {tab.texts(css(".tally"))[0]}"
-}
+fn spacing_and_tally(tab: BrowserTab) -> Text { "{tab.value("Spacing")}: {tally(tab)}" }
 
 fn interrupt_spacing() -> BrowserTab {
   tab = first_visit()
@@ -228,7 +216,7 @@ fn expect_only_what_was_kept(tab: BrowserTab, kept: [List<F64>], at: Int) {
   Style { spacing, boldness, forking, waviness, .. } = design.style
   expect amounts_shown(tab) == kept[at]
   expect [F64(spacing), F64(boldness), F64(forking), F64(waviness)] == kept[at]
-  expect tab.texts(css(".tally"))[0].starts_with("{coat_for(design).stripes.size} stripes")
+  expect tally(tab).starts_with("{coat_for(design).stripes.size} stripes")
   expect tab.is_disabled("Undo") == (at == 0) and tab.is_disabled("Redo") == (at == kept.size - 1)
 }
 

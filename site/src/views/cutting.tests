@@ -1,7 +1,9 @@
 import test_tabs { BrowserTab, css, open_tab, role }
 import ../cutting/plan { Piece, Side }
 import ../cutting/printout { is_inked, paths_in }
-import ../helpers { each_line_switch, open_broad_with, open_with, saved_design, stroke, upright }
+import ../helpers/page {
+  each_line_switch, open_broad_with, open_with, saved_design, set, stroke, upright,
+}
 import ../shapes/vector { xy }
 import ../stripes/samples
 
@@ -11,11 +13,6 @@ fn open_cut() -> BrowserTab {
   tab = open_tab("/")
   tab.click(role(:tab, "Cut"))
   tab
-}
-
-fn set(tab: BrowserTab, setting: Str, amount: Str) {
-  tab.type(setting, amount)
-  tab.press("enter")
 }
 
 fn amounts(tab: BrowserTab) -> List<Text> {

@@ -1,5 +1,5 @@
 import test_tabs { css, role }
-import ../helpers { open_with, saved_design, start_stroke, stroke, suit, upright }
+import ../helpers/page { open_with, saved_design, start_stroke, stroke, suit, upright }
 import ../stripes/design { mark }
 
 with test_tabs

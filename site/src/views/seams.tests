@@ -1,10 +1,10 @@
 import test_tabs { BrowserTab, TestColor, css, role }
-import ../shapes/curves { distance_to_line, is_inside, points }
-import ../helpers {
-  color, each_line_switch, inks, on_screen, open_broad_with, open_with, saved_design, stroke,
-  upright,
+import ../helpers/page {
+  color, each_line_switch, inks, on_screen, open_broad_with, open_with, paint, saved_design, set,
+  stroke, upright,
 }
 import ../rules/stripe { Stripe }
+import ../shapes/curves { distance_to_line, is_inside, points }
 import ../shapes/suit { Part }
 import ../stripes/design { Design, Style }
 import ../stripes/grow { coat_for }
@@ -108,17 +108,6 @@ test "with a stripe on each line, the rump's line has one in the parts and the s
   expect saved_bands(tab, :rump).any(band => is_inside(xy(296.0, 391.0), band)) == is_on
 }
 
-fn paint(tab: BrowserTab, brush: Str, size: Str, line: Str) {
-  tab.click(brush)
-  tab.type("Brush size", size)
-  stroke(tab, line)
-}
-
-fn slide(tab: BrowserTab, slider: Str, amount: Str) {
-  tab.type(slider, amount)
-  tab.press("enter")
-}
-
 // Goes to the Seams step, and reads each seam's count.
 fn pair_counts(tab: BrowserTab) -> List<Int> {
   tab.click(role(:tab, "Seams"))
@@ -129,7 +118,7 @@ fn pair_counts(tab: BrowserTab) -> List<Int> {
 fn open_thin_barcode() -> BrowserTab {
   tab = open_with(samples.grevys)
   paint(tab, "Fine", "40", "150,420 700,440")
-  slide(tab, "Boldness", "25")
+  set(tab, "Boldness", "25")
   tab
 }
 
@@ -146,7 +135,7 @@ test "thin stripes make as many pairs as bold ones" {
   expect tab.texts(css("h2")) == ["53 matched pairs"]
 
   tab.click(role(:tab, "Brush"))
-  slide(tab, "Boldness", "50")
+  set(tab, "Boldness", "50")
   expect pair_counts(tab)[1..] == [6, 25, 3, 15]
 }
 
@@ -220,9 +209,9 @@ test "a seam under a plain area has no pairs" {
 test "thin upright stripes all make pairs" {
   tab = open_with(samples.starter)
   tab.click("Blank suit")
-  slide(tab, "Spacing", "18")
-  slide(tab, "Boldness", "25")
-  slide(tab, "Waviness", "0")
+  set(tab, "Spacing", "18")
+  set(tab, "Boldness", "25")
+  set(tab, "Waviness", "0")
   stroke(tab, "410,300 410,400 410,500")
   paint(tab, "Fine", "56", "430,440 740,420")
   expect pair_counts(tab)[2] == 19

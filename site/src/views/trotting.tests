@@ -1,7 +1,9 @@
 import json
 import test_tabs { BrowserTab, css, open_tab, role, wait }
 import ../drill/herd { Herd }
-import ../helpers { each_line_switch, first_visit, open_with, saved_design, upright }
+import ../helpers/page {
+  each_line_switch, first_visit, open_with, saved_design, set, tally, upright,
+}
 import ../shapes/vector { Vector, xy }
 import ../stripes/design { Design, Style, mark }
 import ../stripes/grow { on_each_line }
@@ -115,16 +117,17 @@ fn in_paddock(tab: BrowserTab, behind_keeper: F64, ground: F64, size: Vector) ->
   }
 }
 
+fn is_dark_at(tab: BrowserTab, figure: Figure, place: Vector) -> Bool {
+  Figure { canvas, corner, scale } = figure
+  tab.color_at(canvas, corner.x + place.x * scale.x, corner.y + place.y * scale.y).r < 110
+}
+
 // Counts the changes between light and dark, across the flank and then down it. With stripes that
 // are 48 apart, each line goes from the middle of one to the middle of the next but one.
 fn edges_on(tab: BrowserTab, figure: Figure) -> List<Int> {
-  Figure { canvas, corner, scale } = figure
   [xy(97.0, 0.0), xy(0.0, 97.0)].map(span => {
-    are_dark = List.filled_by(16, at => {
-      place = xy(400.0, 400.0) + span * (F64(at) / 15.0)
-      tab.color_at(canvas, corner.x + place.x * scale.x, corner.y + place.y * scale.y).r < 110
-    })
-
+    places = List.filled_by(16, at => xy(400.0, 400.0) + span * (F64(at) / 15.0))
+    are_dark = places.map(place => is_dark_at(tab, figure, place))
     List.filled_by(15, at => are_dark[at] != are_dark[at + 1]).count(differs => differs)
   })
 }
@@ -212,8 +215,7 @@ test "two tabs that run their drills together both add to the herd" {
   second.set_frame_rate(4)
   second.click(role(:tab, "Trot"))
   wait(1s)
-  first.type("Spacing", "20")
-  first.press("enter")
+  set(first, "Spacing", "20")
   run_drill(first)
   wait(3s)
   expect saved_herd(first).size == 3 and saved_herd(first).has(upright())
@@ -289,11 +291,6 @@ test "a design and a herd that an earlier page saved still open, whole" {
     == [samples.plains, samples.grevys, samples.quagga, samples.whorl, samples.starter]
 }
 
-fn is_dark_at(tab: BrowserTab, figure: Figure, place: Vector) -> Bool {
-  Figure { canvas, corner, scale } = figure
-  tab.color_at(canvas, corner.x + place.x * scale.x, corner.y + place.y * scale.y).r < 110
-}
-
 test "a zebra wears the switch for a stripe on each line, and Try on brings it back" {
   set_time_limit(120s)
   tab = first_visit()
@@ -306,7 +303,7 @@ test "a zebra wears the switch for a stripe on each line, and Try on brings it b
 
   tab.click("Try on Dizzy's stripes")
   expect not tab.is_checked(each_line_switch)
-  expect tab.texts(css(".tally"))[0].starts_with("44 stripes")
+  expect tally(tab).starts_with("44 stripes")
   run_drill(tab)
   tab.click("Try on Domino's stripes")
   expect tab.is_checked(each_line_switch) and tab.is_visible("61 stripes, 5 forks")

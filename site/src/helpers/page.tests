@@ -1,9 +1,9 @@
 // Steps that the page tests share. Places are in the cloth's own pixels, from 0,0 to 1000,800.
 import json
 import test_tabs { BrowserTab, TestColor, css, open_blank_tab }
-import ./shapes/curves { points }
-import ./shapes/vector { Vector, xy }
-import ./stripes/design { Design, Style, mark }
+import ../shapes/curves { points }
+import ../shapes/vector { Vector, xy }
+import ../stripes/design { Design, Style, mark }
 
 pub const suit = css("#suit")
 pub const each_line_switch = "A stripe on each line"
@@ -35,6 +35,18 @@ pub fn saved_design(tab: BrowserTab) -> Design {
   json.decode<Design>(tab.stored(:local, "design") else panic("nothing has been saved"))
 }
 
+// Enters an amount in a slider or a field. It isn't kept until Enter is pressed.
+pub fn set(tab: BrowserTab, control: Str, amount: Str) {
+  tab.type(control, amount)
+  tab.press("enter")
+}
+
+// What Brush says, such as "62 stripes, 10 forks".
+pub fn tally(tab: BrowserTab) -> Text {
+  [text] = tab.texts(css(".tally")) else panic("a step has one tally")
+  text
+}
+
 pub fn on_screen(tab: BrowserTab, place: Vector) -> Vector {
   place * (tab.bounding_box(css(".sheet canvas")).width / 1000.0)
 }
@@ -58,15 +70,24 @@ pub fn stroke(tab: BrowserTab, line: Str) {
   tab.pointer_up()
 }
 
-// A first visit, with the marks hidden, the broadest and boldest stripes, and one more line.
-pub fn open_broad_with(line: Str) -> BrowserTab {
+pub fn paint(tab: BrowserTab, brush: Str, size: Str, line: Str) {
+  tab.click(brush)
+  tab.type("Brush size", size)
+  stroke(tab, line)
+}
+
+// A first visit, with the marks hidden so that the stripes under them can be read.
+pub fn open_unmarked() -> BrowserTab {
   tab = first_visit()
   tab.click("Show my marks")
-  for (slider, amount) in [("Spacing", "48"), ("Boldness", "75")] {
-    tab.type(slider, amount)
-    tab.press("enter")
-  }
+  tab
+}
 
+// A first visit, with the marks hidden, the broadest and boldest stripes, and one more line.
+pub fn open_broad_with(line: Str) -> BrowserTab {
+  tab = open_unmarked()
+  set(tab, "Spacing", "48")
+  set(tab, "Boldness", "75")
   stroke(tab, line)
   tab
 }
