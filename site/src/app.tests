@@ -1,6 +1,7 @@
 import test_tabs { css, open_tab, wait }
 import ./helpers/page {
-  inks, on_screen, open_with, paint, saved_design, set, start_stroke, stroke, suit, tally, upright,
+  inks, on_screen, open_blank_suit, open_unmarked, open_with, paint, report, run_drill,
+  saved_design, set, start_stroke, stroke, suit, tally, upright, verdicts,
 }
 import ./shapes/vector { xy }
 import ./stripes/design { Style, mark }
@@ -216,4 +217,70 @@ test "a painted area is tinted, except while directions are being drawn" {
   expect inks(tab, "277,360") == "?"
   tab.click("Direction")
   expect inks(tab, "277,360") == "."
+}
+
+// README.md's example follows this.
+test "the suit of a first visit fools two zebras, and takes 7.4 m of cloth" {
+  set_time_limit(120s)
+  tab = open_unmarked()
+  expect tally(tab) == "62 stripes, 10 forks"
+  tab.click("Check the seams")
+  expect tally(tab) == "27 matched pairs"
+
+  run_drill(tab)
+  expect report(tab)
+    == ["You fooled 2 of 4 zebras", "Domino has joined the herd, wearing this design."]
+  expect verdicts(tab) == [
+    "80% alike, fooled",
+    "57% alike, fooled",
+    "38% alike, not fooled",
+    "19% alike, not fooled",
+    "Just arrived",
+  ]
+
+  tab.click("Cut it out")
+  expect tab.is_visible("7.4 m")
+  set(tab, "Cloth width", "152")
+  expect tab.is_visible("7.6 m")
+  tab.click("Save for printing")
+  [file] = tab.downloads() else panic("there should be one download")
+  expect file.name == "zebra-suit-cloth.svg"
+  expect file.text().contains(`width="1520mm" height="7600mm"`)
+}
+
+test "three lines on a blank suit make 38 stripes and 29 pairs, and fool one zebra" {
+  set_time_limit(120s)
+  tab = open_blank_suit()
+  for line in ["500,300 510,420 500,540", "160,330 290,390 380,510", "660,150 750,300"] {
+    stroke(tab, line)
+  }
+
+  expect tally(tab) == "38 stripes, 5 forks"
+  tab.click("Check the seams")
+  expect tally(tab) == "29 matched pairs"
+  run_drill(tab)
+  expect report(tab)[0] == "You fooled 1 of 4 zebras"
+  expect verdicts(tab)[..4] == [
+    "51% alike, fooled",
+    "36% alike, not fooled",
+    "32% alike, not fooled",
+    "38% alike, not fooled",
+  ]
+}
+
+test "Undo goes back exactly 200 steps" {
+  set_time_limit(5m)
+  tab = open_blank_suit()
+  tab.focus("Forking")
+  for _ in 0..100 {
+    tab.press("left")
+    tab.press("right")
+  }
+
+  for _ in 0..200 {
+    expect tab.is_enabled("Undo")
+    tab.click("Undo")
+  }
+
+  expect tab.is_disabled("Undo") and tally(tab) == "0 stripes, 0 forks"
 }

@@ -1,6 +1,6 @@
 // Steps that the page tests share. Places are in the cloth's own pixels, from 0,0 to 1000,800.
 import json
-import test_tabs { BrowserTab, TestColor, css, open_blank_tab }
+import test_tabs { BrowserTab, TestColor, css, open_blank_tab, role, wait }
 import ../shapes/curves { points }
 import ../shapes/vector { Vector, xy }
 import ../stripes/design { Design, Style, mark }
@@ -83,6 +83,12 @@ pub fn open_unmarked() -> BrowserTab {
   tab
 }
 
+pub fn open_blank_suit() -> BrowserTab {
+  tab = open_unmarked()
+  tab.click("Blank suit")
+  tab
+}
+
 // A first visit, with the marks hidden, the broadest and boldest stripes, and one more line.
 pub fn open_broad_with(line: Str) -> BrowserTab {
   tab = open_unmarked()
@@ -112,3 +118,13 @@ pub fn inks(tab: BrowserTab, places: Str) -> Text {
     })
     .join("")
 }
+
+// With motion reduced, the drill ends as soon as everyone is lined up.
+pub fn run_drill(tab: BrowserTab) {
+  tab.click(role(:tab, "Trot"))
+  wait(3s)
+}
+
+pub fn report(tab: BrowserTab) -> List<Text> { tab.texts(css(".report h2, .report p")) }
+
+pub fn verdicts(tab: BrowserTab) -> List<Text> { tab.texts(css(".verdict")) }

@@ -1,8 +1,8 @@
 import random
 import test_tabs { BrowserTab, css, open_tab, role }
 import ../helpers/page {
-  each_line_switch, first_visit, inks, open_broad_with, open_unmarked, open_with, paint,
-  saved_design, set, stroke, tally, upright,
+  each_line_switch, first_visit, inks, open_blank_suit, open_broad_with, open_unmarked, open_with,
+  paint, saved_design, set, stroke, tally, upright,
 }
 import ../shapes/vector { Vector, xy }
 import ../stripes/design { Style }
@@ -41,8 +41,7 @@ test "a stripe on each line is off at first, is one step to undo, and outlasts a
 
 test "a second line gets its stripe until it's erased, and Blank suit leaves the switch on" {
   set_time_limit(120s)
-  tab = open_unmarked()
-  tab.click("Blank suit")
+  tab = open_blank_suit()
   set(tab, "Spacing", "30")
   set(tab, "Waviness", "0")
   stroke(tab, "300,320 300,400 300,480")
@@ -109,12 +108,17 @@ test "a broad stripe has no wedge cut out of it where its fork kinks" {
   expect inks(open_broad_with("310,470 350,450 390,430"), "357,420 350,427") == "##"
 }
 
-test "a strip between two plain marks is striped" {
-  tab = open_unmarked()
-  tab.click("Blank suit")
+// Upright stripes, with a strip from y = 370 to 435 between two plain marks.
+fn open_with_a_strip() -> BrowserTab {
+  tab = open_blank_suit()
   set(tab, "Spacing", "48")
   stroke(tab, "400,300 400,400 400,500")
   for y in [330, 475] { paint(tab, "Plain", "40", "100,{y} 800,{y}") }
+  tab
+}
+
+test "a strip between two plain marks is striped" {
+  tab = open_with_a_strip()
   level = inks(tab, List.filled_by(54, at => "{150 + at * 10},402").join(" "))
   expect level.replace("?", "").split_text(".#").list().size > 7
   expect inks(tab, "400,368 400,402 400,437") == ".#."
@@ -244,4 +248,31 @@ test "however drags end, the page shows what's saved, and only finished ones are
       at -= 1
     }
   }
+}
+
+test "the same marks can have new stripes, and one Undo brings the old ones back" {
+  tab = open_unmarked()
+  tab.click("Same marks, new stripes")
+  expect tally(tab) == "60 stripes, 6 forks"
+  tab.click("Undo")
+  expect tally(tab) == "62 stripes, 10 forks"
+}
+
+test "with the switch on, a line in a bare strip has the strip's first stripe" {
+  set_time_limit(120s)
+  tab = open_with_a_strip()
+  tab.click("Direction")
+  stroke(tab, "575,380 575,402 575,424")
+  expect inks(tab, "575,402") == "." and tally(tab) == "35 stripes, 0 forks"
+  tab.click(each_line_switch)
+  expect inks(tab, "575,402") == "#" and tally(tab) == "35 stripes, 0 forks"
+}
+
+test "two lines that cross at their middles get no stripe there, even with the switch on" {
+  tab = open_blank_suit()
+  tab.click(each_line_switch)
+  stroke(tab, "515,305 565,355 615,405")
+  expect inks(tab, "565,355") == "#"
+  stroke(tab, "615,305 565,355 515,405")
+  expect inks(tab, "565,355") == "." and tally(tab) == "60 stripes, 0 forks"
 }

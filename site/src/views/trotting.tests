@@ -2,7 +2,8 @@ import json
 import test_tabs { BrowserTab, css, open_tab, role, wait }
 import ../drill/herd { Herd }
 import ../helpers/page {
-  each_line_switch, first_visit, open_with, saved_design, set, tally, upright,
+  each_line_switch, first_visit, open_blank_suit, open_unmarked, open_with, paint, report,
+  run_drill, saved_design, set, tally, upright, verdicts,
 }
 import ../shapes/vector { Vector, xy }
 import ../stripes/design { Design, Style, mark }
@@ -27,13 +28,7 @@ fn open_herd(designs: [Design], costume: Design = upright()) -> BrowserTab {
   tab
 }
 
-// With motion reduced, the drill ends as soon as everyone is lined up.
-fn run_drill(tab: BrowserTab) {
-  tab.click(role(:tab, "Trot"))
-  wait(3s)
-}
-
-fn report(tab: BrowserTab) -> List<Text> { tab.texts(css(".report h2, .report p")) }
+fn names(tab: BrowserTab) -> List<Text> { tab.texts(css(".shelf h3")) }
 
 fn saved_herd(tab: BrowserTab) -> List<Design> {
   herd = json.decode<Herd>(tab.stored(:local, "herd") else panic("no herd has been saved"))
@@ -87,8 +82,8 @@ test "the drill goes ahead in an empty paddock" {
 test "each zebra's card says how alike it found the costume" {
   tab = open_herd(three_designs())
   run_drill(tab)
-  expect tab.texts(css(".shelf h3")) == ["Humbug", "Barcode", "Half-done", "Dizzy"]
-  expect tab.texts(css(".verdict"))
+  expect names(tab) == ["Humbug", "Barcode", "Half-done", "Dizzy"]
+  expect verdicts(tab)
     == ["75% alike, fooled", "0% alike, not fooled", "50% alike, fooled", "Just arrived"]
 }
 
@@ -156,7 +151,7 @@ test "only the newest six of a large herd watch, and the rest are kept" {
   tab = open_herd(List.filled_by(7, at => ruled("400,300 400,500", spacing: 40 + at)))
   run_drill(tab)
   expect report(tab)[0] == "You fooled 6 of 6 zebras" and saved_herd(tab).size == 8
-  expect tab.texts(css(".verdict"))[..2] == ["", "73% alike, fooled"]
+  expect verdicts(tab)[..2] == ["", "73% alike, fooled"]
   expect tab.is_visible("The newest 6 zebras come out to watch.")
 }
 
@@ -196,7 +191,7 @@ test "whenever a zebra's design is tried on, the keeper's own can be worn again 
   tab.reload()
   tab.click(role(:tab, "Trot"))
   expect saved_design(tab) == broad_level() and tab.count(css(".shelf li")) == 2
-  tab.click("Try on {tab.texts(css(".shelf h3"))[1]}'s stripes")
+  tab.click("Try on {names(tab)[1]}'s stripes")
   expect saved_design(tab) == upright()
 }
 
@@ -204,7 +199,7 @@ test "a zebra that's sent away can be brought back" {
   tab = open_herd(three_designs())
   run_drill(tab)
   tab.click("Send Barcode to another zoo")
-  expect tab.texts(css(".shelf h3")) == ["Humbug", "Half-done", "Dizzy"]
+  expect names(tab) == ["Humbug", "Half-done", "Dizzy"]
   tab.click("Bring back")
   expect saved_herd(tab) == three_designs() + [upright()]
 }
@@ -284,7 +279,7 @@ test "a design and a herd that an earlier page saved still open, whole" {
   expect tab.is_visible("80 stripes, 7 forks") and not tab.is_checked(each_line_switch)
 
   run_drill(tab)
-  expect tab.texts(css(".shelf h3")) == ["Humbug", "Barcode", "Half-done", "Dizzy", "Domino"]
+  expect names(tab) == ["Humbug", "Barcode", "Half-done", "Dizzy", "Domino"]
   tab.click("Try on Domino's stripes")
   expect tab.is_visible("62 stripes, 10 forks")
   expect saved_herd(tab)
@@ -320,4 +315,31 @@ test "designs that differ only by that switch are worn by different zebras, with
   costume = in_paddock(tab, 0.0, 620.0, xy(0.4, 0.4))
   figures = [on_card(tab, "Humbug"), on_card(tab, "Barcode"), costume]
   expect figures.map(figure => is_dark_at(tab, figure, xy(277.0, 400.0))) == [false, true, true]
+}
+
+test "neither the trot nor Try on gives a zebra a design that has no Direction line" {
+  set_time_limit(120s)
+  tab = open_blank_suit()
+  paint(tab, "Plain", "40", "300,330 500,330")
+  run_drill(tab)
+  tab.click("Try on Dizzy's stripes")
+  expect tally(tab) == "44 stripes, 9 forks"
+  run_drill(tab)
+  expect names(tab) == ["Humbug", "Barcode", "Half-done", "Dizzy"]
+}
+
+test "Bring back does nothing once another zebra wears that design" {
+  set_time_limit(120s)
+  tab = open_unmarked()
+  tab.set_frame_rate(4)
+  run_drill(tab)
+  tab.click("Try on Dizzy's stripes")
+  tab.set_reduced_motion(false)
+  run_drill(tab)
+  tab.click("Send Dizzy to another zoo")
+  tab.click("Skip to the end")
+  herd = names(tab)
+  expect herd == ["Humbug", "Barcode", "Half-done", "Domino", "Pinstripe"]
+  tab.click("Bring back")
+  expect names(tab) == herd
 }
