@@ -1,7 +1,9 @@
+import random
 import ../rules/coat { Coat }
 import ../shapes/vector { xy }
 import ./design { Design, Style, mark }
 import ./inking { ink }
+import ./lines { sharpest_turn }
 
 // It comes down the neck, leaning to the left, and then turns as tightly as a line may.
 fn turning_line(edit rng: random.Rng) -> Line {
@@ -27,7 +29,8 @@ test "the coat accepts a line that forks inside any turn" (seed: u32) {
   while forks < 10 {
     var sketch = Sketch()
     sketch.add(turning_line(edit rng))
-    try_seed(edit sketch, guide, xy(715.0 - F64(style.spacing) - rng.float() * 20.0, 180.0))
+    place = xy(715.0 - F64(style.spacing) - rng.float() * 20.0, 180.0)
+    if long_line_at(sketch, guide, place) is some(line) { sketch.add(line) }
 
     var coat = Coat(guide.cloth)
     stripes = ink(sketch, guide)
