@@ -17,7 +17,9 @@ const fullest = 0.9
 // A fork stops a little short of its host's middle. With this radius, its ink gets all the way.
 const thinnest_fork: F64 = last_offset
 
-const plain_margin = 3.5
+// Ink stays about this many pixels clear of a plain mark.
+const ink_clearance = 3.5
+
 const smoothing_passes = 10
 
 // One stripe for each line of the sketch.
@@ -91,7 +93,7 @@ fn radii_of(sketch: Sketch, guide: Guide, tapers: [List<F64>], number: Int) -> L
     at => min(shares[at] * fullest, room_for(sketch.lines[number], at, guide)),
   )
   var radii = shares.map(share => share * F64(guide.style.boldness) / 100.0)
-  for _ in 0..passes_for(sketch.lines[number], guide) {
+  for _ in 0..passes_for(sketch.lines[number]) {
     radii = List.filled_by(radii.size, at => {
       thinnest = if sketch.lines[number].host_at(at) is none { 0.0 } else { thinnest_fork }
       min(max(average_around(radii, at), thinnest), limits[at])
@@ -101,14 +103,14 @@ fn radii_of(sketch: Sketch, guide: Guide, tapers: [List<F64>], number: Int) -> L
   radii
 }
 
-// Each pass spreads a tip's thinness inward, so all of them would leave a short line only a hair.
-fn passes_for(line: Line, guide: Guide) -> Int {
-  if line.is_short(guide) { min(line.points.size / 2, smoothing_passes) } else { smoothing_passes }
+// Each pass spreads a tip's thinness inward, so all of them would leave a stub only a hair.
+fn passes_for(line: Line) -> Int {
+  if line.is_stub { min(line.points.size / 2, smoothing_passes) } else { smoothing_passes }
 }
 
 // All ink keeps out of plain areas, and a stripe's ends and forks keep off the seams too.
 fn room_for(line: Line, at: Int, guide: Guide) -> F64 {
-  room = guide.room_at(line.points[at]) - plain_margin
+  room = guide.room_at(line.points[at]) - ink_clearance
   if 0 < at < line.points.size - 1 and line.host_at(at) is none { return room }
   min(room, suit.distance_to_seam(line.points[at]) - 1.0)
 }

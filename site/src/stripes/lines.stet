@@ -19,8 +19,11 @@ pub const sharpest_turn = 0.88
 
 const most_steps = 500
 
-// No line comes nearer than this to a plain mark.
+// A line ends when it comes within this many pixels of a plain mark.
 pub const plain_margin = 5.0
+
+// Any line that's under this many spacings long is mostly its two tapering tips.
+const speck_length = 1.3
 
 // One half of a line, in order from beside its seed.
 data Arm { points: List<Vector>, end: End }
@@ -32,6 +35,11 @@ pub fn is_open(sketch: Sketch, guide: Guide, seed: Vector, room_needed: F64) -> 
   guide.room_at(seed) > room_needed
     and sketch.near(seed, guide.spacing(seed) + step)
       .all(bead => leaves_gap(seed.point(), bead.place.point(), guide.cloth))
+}
+
+// Among long lines, this one would only look like a speck.
+pub fn is_speck(line: Line, guide: Guide) -> Bool {
+  line.length() < guide.spacing(line.start()) * speck_length
 }
 
 // It's none if either arm can't get anywhere that's clear of the seams.

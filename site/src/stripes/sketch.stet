@@ -1,7 +1,6 @@
 // The middle lines of the stripes, as they're being traced and before they have any width.
 import ../rules/grid { Grid }
 import ../shapes/vector { Vector, tenths }
-import ./guide { Guide }
 
 // How far it is from each point of a line to the next.
 pub const step = 4.0
@@ -12,13 +11,16 @@ pub const seam_margin = 7.0
 pub type End = edge | tip | fork(host: Int, length: Int)
 
 // A fork's `length` is how many of the line's points are in the bend that joins its host.
-pub data Line { points: List<Vector>, seed: Int, head: End, tail: End }
+pub data Line {
+  points: List<Vector>,
+  seed: Int,
+  head: End,
+  tail: End,
+  is_stub: Bool = false,  // It was kept to fill a bare strip, though it's as short as a speck.
+}
 
 pub fn Line.start(self) -> Vector { @points[@seed] }
 pub fn Line.length(self) -> F64 { F64(@points.size) * step }
-
-// Only a strip beside a plain mark has such lines.
-pub fn Line.is_short(self, guide: Guide) -> Bool { @length() < guide.spacing(@start()) * 1.3 }
 
 // The line that this point is bending into, if it's part of a fork.
 pub fn Line.host_at(self, at: Int) -> Int? {

@@ -1,15 +1,20 @@
-// Traces evenly spaced lines through the flow, after Jobard and Lefer (1997). Each line is seeded
-// in a gap beside an earlier one, and runs both ways until it's crowded or leaves the cloth.
+// Traces evenly spaced lines through the flow, after Jobard and Lefer (1997). This chooses where
+// they start and in what order, which is mostly in a gap beside an earlier one.
 import ../shapes/curves { heading_at }
 import ../shapes/vector { Vector }
 import ./field { corners }
 import ./guide { Guide }
-import ./lines { is_open, line_from, plain_margin, ring_line_from }
-import ./sketch { Line, Sketch, step }
-import ./strips
+import ./lines { is_open, is_speck, line_from, plain_margin, ring_line_from }
+import ./sketch { Line, Sketch }
+import ./strips { strip_line_near }
 
-// The second round goes back to the cloth that plain marks leave too narrow for the first.
-type Round = whole_cloth | bare_strips
+// A seed goes this many pixels more than a spacing from the line that it's beside. It's then
+// rounded, and the rules want up to half a pixel to spare.
+const seed_slack = 0.8
+
+// A seed keeps this share of a spacing farther from a plain mark than its line has to. That's
+// nearly half an ordinary stripe's width, so there's room for its ink.
+const seed_room = 0.2
 
 // The first seeds are tried in turn, before any line is started beside another.
 pub fn trace(guide: Guide, first_seeds: [Vector]) -> Sketch {
@@ -18,31 +23,40 @@ pub fn trace(guide: Guide, first_seeds: [Vector]) -> Sketch {
     if first_line_at(sketch, guide, seed) is some(line) { sketch.add(line) }
   }
 
-  fill_gaps(edit sketch, guide, :whole_cloth)
+  fill_gaps(edit sketch, guide, long_line_at)
 
-  // Short lines come after all the others, so that they can't move a stripe of a saved design.
-  for seed in first_seeds { try_in_strip(edit sketch, guide, seed) }
-  fill_gaps(edit sketch, guide, :bare_strips)
+  // Bare strips come after all the rest, so that their lines can't move a stripe of a saved design.
+  for seed in first_seeds {
+    if strip_line_near(sketch, guide, seed) is some(line) { sketch.add(line) }
+  }
+
+  fill_gaps(edit sketch, guide, strip_line_near)
   sketch
 }
 
-fn fill_gaps(edit sketch: Sketch, guide: Guide, round: Round) {
-  spread_from(edit sketch, guide, 0, round)
+// Offers each gap to `line_for`, and adds the lines that it gives.
+fn fill_gaps(edit sketch: Sketch, guide: Guide, line_for: fn(Sketch, Guide, Vector) -> Line?) {
+  spread_from(edit sketch, guide, 0, line_for)
 
   // Plain areas can cut a part of the cloth off, so look everywhere for gaps that are still open.
   for place in corners() {
-    next = sketch.lines.size
-    try_place(edit sketch, guide, place, round)
-    spread_from(edit sketch, guide, next, round)
+    line = line_for(sketch, guide, place) else continue
+    sketch.add(line)
+    spread_from(edit sketch, guide, sketch.lines.size - 1, line_for)
   }
 }
 
 // Starts lines beside this one and each later one, until no gap is left next to any of them.
-fn spread_from(edit sketch: Sketch, guide: Guide, first_line: Int, round: Round) {
+fn spread_from(
+  edit sketch: Sketch,
+  guide: Guide,
+  first_line: Int,
+  line_for: fn(Sketch, Guide, Vector) -> Line?,
+) {
   var next = first_line
   while next < sketch.lines.size {
     for place in seeds_beside(sketch.lines[next], guide) {
-      try_place(edit sketch, guide, place, round)
+      if line_for(sketch, guide, place) is some(line) { sketch.add(line) }
     }
 
     next += 1
@@ -56,18 +70,11 @@ fn seeds_beside(line: Line, guide: Guide) -> List<Vector> {
       at = (line.seed + turn) % line.points.size
       (place, outward) = (line.points[at], heading_at(line.points, at).sideways() * side)
       spacing = guide.spacing(place + outward * guide.spacing(place))
-      seeds.push(place + outward * (spacing + 0.8))
+      seeds.push(place + outward * (spacing + seed_slack))
     }
   }
 
   seeds
-}
-
-fn try_place(edit sketch: Sketch, guide: Guide, place: Vector, round: Round) {
-  match round {
-    :whole_cloth => if long_line_at(sketch, guide, place) is some(line) { sketch.add(line) }
-    :bare_strips => try_in_strip(edit sketch, guide, place)
-  }
 }
 
 fn long_line_at(sketch: Sketch, guide: Guide, place: Vector) -> Line? {
@@ -86,23 +93,10 @@ fn first_line_at(sketch: Sketch, guide: Guide, place: Vector) -> Line? {
 
 fn seed_at(sketch: Sketch, guide: Guide, place: Vector) -> Vector? {
   seed = place.snapped()
-  room_needed = plain_margin + guide.spacing(seed) * 0.2
+  room_needed = plain_margin + guide.spacing(seed) * seed_room
   if is_open(sketch, guide, seed, room_needed) { seed } else { none }
 }
 
 fn unless_speck(take line: Line?, guide: Guide) -> Line? {
-  if (try line).is_short(guide) { none } else { line }
-}
-
-// In a bare strip, a line of any length will do. It starts as near to the place as it can, unless
-// it would be much longer from a little way off, as where it can then get over a seam.
-fn try_in_strip(edit sketch: Sketch, guide: Guide, place: Vector) {
-  if not strips.is_bare_at(place, sketch, guide) { return }
-  lines = strips.seeds_around(place)
-    .filter(seed => is_open(sketch, guide, seed, plain_margin + step))
-    .filter_map(seed => line_from(sketch, guide, seed))
-  best = lines.max_by(
-    line => min(line.length(), strips.narrowest) - 1.5 * line.start().distance_to(place)
-  ) else return
-  sketch.add(best)
+  if is_speck(try line, guide) { none } else { line }
 }

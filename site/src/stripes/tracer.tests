@@ -4,6 +4,7 @@ import ../shapes/vector { xy }
 import ./design { Design, Style, mark }
 import ./inking { ink }
 import ./lines { sharpest_turn }
+import ./sketch { step }
 
 // It comes down the neck, leaning to the left, and then turns as tightly as a line may.
 fn turning_line(edit rng: random.Rng) -> Line {
