@@ -17,6 +17,7 @@ const bar_shape: List<Corner> =
 
 pub type Side = near | far
 
+// Each of the five parts is cut twice, once for each side of the suit.
 pub data Piece { part: Part, side: Side }
 
 pub const all_pieces: List<Piece> =

@@ -7,7 +7,7 @@ import ./geometry {
 import ./promises { stripes_never_cross }
 import ./stripe { Stripe, is_away_from }
 
-// A piece of the suit. Its edge has all the stitches of the seams that it's sewn along.
+// A part of the suit. Its edge has all the stitches of the seams that it's sewn along.
 pub data Panel { edge: List<Point> }
 
 pub fn Panel.has_all(self, stitches: [Point]) -> Bool { stitches.all(stitch => @edge.has(stitch)) }

@@ -3,63 +3,65 @@ import ../rules/coat { Coat }
 import ../rules/panels { near_a_seam_is_near_its_panel }
 import ./bands { band_around }
 import ./curves { is_inside }
-import ./joins { Join, are_the_joins, joins_along }
+import ./pairs { Pair, are_the_pairs, pairs_along }
 import ./suit { Part, Seam }
 import ./vector { Vector, xy }
 
 // A stripe, as it's printed on one part.
 pub data Print { stripe: Int, band: List<Vector> }
 
-pub data Piece { part: Part, edge: List<Vector>, prints: List<Print> }
-pub data Match { seam: Seam, joins: List<Join> }
-pub data Layout { pieces: List<Piece>, matches: List<Match> }
+// A part with the stripes that reach it. The ten that are cut from cloth are cutting/plan's Pieces.
+pub data StripedPart { part: Part, edge: List<Vector>, prints: List<Print> }
+
+pub data PairedSeam { seam: Seam, pairs: List<Pair> }
+pub data Layout { parts: List<StripedPart>, seams: List<PairedSeam> }
 
 pub fn Layout.of(coat: Coat) -> Layout {
-  claim result.matches.size == suit.seams.size and result.pieces.size == Part.all.size
-  claim every part: Part { result.pieces[Int(part)].is_cut_from(part, coat) }
+  claim result.seams.size == suit.seams.size and result.parts.size == Part.all.size
+  claim every part: Part { result.parts[Int(part)].is_cut_from(part, coat) }
 
-  // Each seam has a thread for each time that a stripe meets it, and no others.
+  // Each seam has a pair for each time that a stripe meets it, and no others.
   claim every at, seam in suit.seams {
-    result.matches[at].seam == seam and are_the_joins(result.matches[at].joins, seam.stitches, coat)
+    result.seams[at].seam == seam and are_the_pairs(result.seams[at].pairs, seam.stitches, coat)
   }
 
-  // A thread's stripe is printed just once on the piece at each of its ends. suit.stet claims
+  // A thread's stripe is printed just once on the part at each of its ends. suit.stet claims
   // that every seam meets the condition.
   claim every at, seam in suit.seams {
     if seam.is_on_both_panels() {
-      every join in result.matches[at].joins {
-        result.pieces[Int(seam.parts.0)].has_one_print_of(join.stripe)
-          and result.pieces[Int(seam.parts.1)].has_one_print_of(join.stripe)
+      every pair in result.seams[at].pairs {
+        result.parts[Int(seam.parts.0)].has_one_print_of(pair.stripe)
+          and result.parts[Int(seam.parts.1)].has_one_print_of(pair.stripe)
       }
     }
   }
 
   Layout {
-    pieces: Part.all.map(part => cut_out(part, coat)),
-    matches: suit.seams.map(seam => match_along(seam, coat)),
+    parts: Part.all.map(part => cut_out(part, coat)),
+    seams: suit.seams.map(seam => paired_along(seam, coat)),
   }
 }
 
 // Each print is the whole of one of the coat's stripes, in its own place.
-spec fn Piece.is_cut_from(self, part: Part, coat: Coat) -> Bool {
+spec fn StripedPart.is_cut_from(self, part: Part, coat: Coat) -> Bool {
   @part == part and every print in @prints {
     0 <= print.stripe < coat.stripes.size
       and identical(print.band, band_around(coat.stripes[print.stripe].dabs))
   }
 }
 
-spec fn Piece.has_one_print_of(self, stripe: Int) -> Bool {
+spec fn StripedPart.has_one_print_of(self, stripe: Int) -> Bool {
   opaque
 
   @prints.count(print => print.stripe == stripe) == 1
 }
 
-fn match_along(seam: Seam, coat: Coat) -> Match {
-  claim result.seam == seam and are_the_joins(result.joins, seam.stitches, coat)
+fn paired_along(seam: Seam, coat: Coat) -> PairedSeam {
+  claim result.seam == seam and are_the_pairs(result.pairs, seam.stitches, coat)
   claim if seam.is_on_both_panels() {
-    every join in result.joins {
-      seam.parts.0.panel().stripes_of(coat).has(join.stripe)
-        and seam.parts.1.panel().stripes_of(coat).has(join.stripe)
+    every pair in result.pairs {
+      seam.parts.0.panel().stripes_of(coat).has(pair.stripe)
+        and seam.parts.1.panel().stripes_of(coat).has(pair.stripe)
     }
   }
 
@@ -67,16 +69,16 @@ fn match_along(seam: Seam, coat: Coat) -> Match {
 
   // The same goes for the far side.
   proof near_a_seam_is_near_its_panel(coat, seam.parts.1.panel(), seam.stitches)
-  Match { seam, joins: joins_along(seam.stitches, coat) }
+  PairedSeam { seam, pairs: pairs_along(seam.stitches, coat) }
 }
 
-fn cut_out(part: Part, coat: Coat) -> Piece {
+fn cut_out(part: Part, coat: Coat) -> StripedPart {
   claim result.is_cut_from(part, coat)
   claim every stripe in part.panel().stripes_of(coat) { result.has_one_print_of(stripe) }
 
   numbers = part.panel().stripes_of(coat)
   prints = numbers.map(stripe => Print { stripe, band: band_around(coat.stripes[stripe].dabs) })
-  Piece { part, edge: part.edge(), prints }
+  StripedPart { part, edge: part.edge(), prints }
 }
 
 // How far a part moves when the parts are pulled all the way apart.
@@ -98,16 +100,16 @@ pub table label_place_of(part: Part) -> Vector {
 }
 
 // Seam by seam, and along each from one end to the other.
-pub fn Layout.joins_in_order(self) -> List<Join> {
-  @matches.flat_map(seam_match => seam_match.joins.sorted_by(join => join.run.first))
+pub fn Layout.pairs_in_order(self) -> List<Pair> {
+  @seams.flat_map(paired => paired.pairs.sorted_by(pair => pair.run.first))
 }
 
 // The stripe that shows at a place, when the parts are this share of the way apart.
 pub fn Layout.stripe_at(self, place: Vector, apart: F64) -> Int? {
-  for piece in @pieces {
-    on_cloth = place - shift_of(piece.part) * apart
-    if is_inside(on_cloth, piece.edge) and is_inside(on_cloth, suit.outline) {
-      return piece.prints.first_where(print => is_inside(on_cloth, print.band))?.stripe
+  for striped in @parts {
+    on_cloth = place - shift_of(striped.part) * apart
+    if is_inside(on_cloth, striped.edge) and is_inside(on_cloth, suit.outline) {
+      return striped.prints.first_where(print => is_inside(on_cloth, print.band))?.stripe
     }
   }
 

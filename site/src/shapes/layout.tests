@@ -9,7 +9,7 @@ import ../stripes/samples
 import ./bands { turning_dabs }
 import ./curves { distance_to_line, heading_at, is_filled, length_of, resampled }
 
-fn Piece.stripes_at(self, place: Vector) -> List<Int> {
+fn StripedPart.stripes_at(self, place: Vector) -> List<Int> {
   @prints.filter(print => is_inside(place, print.band)).map(print => print.stripe)
 }
 
@@ -19,7 +19,7 @@ test "at each stitch both parts show the same one stripe, or neither shows any" 
   design.style.seed = seed
   layout = Layout.of(coat_for(design))
   for seam in suit.seams {
-    (near, far) = (layout.pieces[Int(seam.parts.0)], layout.pieces[Int(seam.parts.1)])
+    (near, far) = (layout.parts[Int(seam.parts.0)], layout.parts[Int(seam.parts.1)])
     for stitch in seam.stitches {
       stripes = near.stripes_at(Vector.of(stitch))
       expect stripes.size <= 1 and stripes == far.stripes_at(Vector.of(stitch))
@@ -64,23 +64,23 @@ fn stretches_under(stripe: Stripe, walk: [Vector]) -> List<List<Vector>> {
 // Holds the threads up to the stripes as they're drawn, without asking how they were found.
 fn expect_threads_match_drawing(coat: Coat, walks: [List<Vector>]) {
   layout = Layout.of(coat)
-  for position, seam_match in layout.matches {
-    (walk, parts) = (walks[position], seam_match.seam.parts)
-    (near, far) = (layout.pieces[Int(parts.0)], layout.pieces[Int(parts.1)])
+  for position, paired in layout.seams {
+    (walk, parts) = (walks[position], paired.seam.parts)
+    (near, far) = (layout.parts[Int(parts.0)], layout.parts[Int(parts.1)])
 
     // Both ends of a thread are on its stripe and no other, at the seam.
-    for join in seam_match.joins {
-      place = join.place
+    for pair in paired.pairs {
+      place = pair.place
       expect is_inside(place, suit.outline) and distance_to_line(place, walk) < 0.5
-      expect near.stripes_at(place) == [join.stripe] and far.stripes_at(place) == [join.stripe]
+      expect near.stripes_at(place) == [pair.stripe] and far.stripes_at(place) == [pair.stripe]
     }
 
     for number, stripe in coat.stripes {
-      threads = seam_match.joins.filter(join => join.stripe == number).map(join => join.place)
+      threads = paired.pairs.filter(pair => pair.stripe == number).map(pair => pair.place)
       stretches = stretches_under(stripe, walk)
       expect_one_thread_each_time(stripe, threads, stretches)
-      for piece in [near, far] {
-        expect stretches.is_empty() or piece.prints.any(print => print.stripe == number)
+      for striped in [near, far] {
+        expect stretches.is_empty() or striped.prints.any(print => print.stripe == number)
       }
     }
   }
@@ -187,7 +187,7 @@ test "a stripe that turns on a seam has a thread for each visit, and all its ink
   stripe = Stripe { dabs: turning_dabs(turn, edit rng), seed: 0 }
   if not coat.add(stripe) { return }
   (layout, band) = (Layout.of(coat), band_around(stripe.dabs))
-  expect layout.matches.map(it => it.joins.size) == suit.seams.map(seam => visits_by(stripe, seam))
+  expect layout.seams.map(it => it.pairs.size) == suit.seams.map(seam => visits_by(stripe, seam))
   for _ in 0..100 {
     place = turn + xy(rng.normal(), rng.normal()) * 20.0
     is_inked = is_filled(place, band) and is_filled(place, suit.outline)

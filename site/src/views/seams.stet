@@ -21,13 +21,13 @@ pub view Seams() {
   var followed_pair = 0  // They're numbered from 1.
 
   live layout = Layout.of(studio.coat)
-  live pairs = @layout.joins_in_order()
+  live pairs = @layout.pairs_in_order()
   live apart = F64(@percent_apart) / 100.0
   live pointed_at = if @pointer is some(place) { @layout.stripe_at(place, @apart) } else { none }
   live picked: List<Int> = match (@pointed_at, @chosen_seam) {
     (some(stripe), _) => [stripe]
-    (none, some(seam)) => @layout.matches[seam].joins.map(join => join.stripe)
-    (none, none) => if @pairs.get(@followed_pair - 1) is some(join) { [join.stripe] } else { [] }
+    (none, some(seam)) => @layout.seams[seam].pairs.map(pair => pair.stripe)
+    (none, none) => if @pairs.get(@followed_pair - 1) is some(pair) { [pair.stripe] } else { [] }
   }
 
   task paint {
@@ -125,8 +125,8 @@ view Summary(pairs: Int) {
 
 view SeamList(layout: Layout, edit chosen: Int?, on.choose) {
   <ul class="seams">
-    for number, seam_match in layout.matches key number {
-      (first, second) = seam_match.seam.parts
+    for number, paired in layout.seams key number {
+      (first, second) = paired.seam.parts
       <li>
         <button
           class="plain"
@@ -137,7 +137,7 @@ view SeamList(layout: Layout, edit chosen: Int?, on.choose) {
           }
         >
           <span>"{first.label} to {second.label.lower_ascii()} "</span>
-          <b>{seam_match.joins.size.with_noun("pair", "pairs")}</b>
+          <b>{paired.pairs.size.with_noun("pair", "pairs")}</b>
         </button>
       </li>
     }

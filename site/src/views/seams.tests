@@ -182,8 +182,7 @@ test "the keyboard picks out each stripe that has a thread, one at a time" {
   set_time_limit(120s)
   design = Design { ..upright(), style: Style { spacing: 48, waviness: 0 } }
   coat = coat_for(design)
-  var unseen =
-    Layout.of(coat).matches.flat_map(seam_match => seam_match.joins.map(join => join.stripe))
+  var unseen = Layout.of(coat).seams.flat_map(paired => paired.pairs.map(pair => pair.stripe))
   tab = open_with(design)
   tab.click(role(:tab, "Seams"))
   tab.type("Pull apart", "0")

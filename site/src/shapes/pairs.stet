@@ -14,8 +14,9 @@ const most_skipped = 3
 // A stretch of a seam, by the numbers of its first and last spans.
 pub data Run { first: Int, last: Int }
 
-// A stretch of a seam that one stripe lies on, and the place there where its thread is tied.
-pub data Join { stripe: Int, run: Run, place: Vector }
+// What the page calls a matched pair. It's a stretch of a seam that one stripe lies on, and the
+// place there where its thread is tied.
+pub data Pair { stripe: Int, run: Run, place: Vector }
 
 fn Run.has(self, at: Int) -> Bool { @first <= at <= @last }
 
@@ -66,7 +67,7 @@ spec fn is_tied_on(place: Vector, run: Run, stripe: Stripe, stitches: [Point]) -
   }
 }
 
-spec fn Join.is_true_of(self, stripe: Stripe, stitches: [Point]) -> Bool {
+spec fn Pair.is_true_of(self, stripe: Stripe, stitches: [Point]) -> Bool {
   opaque
 
   is_visit(@run, stripe, stitches)
@@ -74,59 +75,59 @@ spec fn Join.is_true_of(self, stripe: Stripe, stitches: [Point]) -> Bool {
     and is_tied_on(@place, @run, stripe, stitches)
 }
 
-// There's one join for each time that a stripe meets the seam, and no others.
-pub spec fn are_the_joins(joins: [Join], stitches: [Point], coat: Coat) -> Bool {
+// There's one pair for each time that a stripe meets the seam, and no others.
+pub spec fn are_the_pairs(pairs: [Pair], stitches: [Point], coat: Coat) -> Bool {
   opaque
 
-  none_is_extra = every join in joins {
-    0 <= join.stripe < coat.stripes.size and join.is_true_of(coat.stripes[join.stripe], stitches)
+  none_is_extra = every pair in pairs {
+    0 <= pair.stripe < coat.stripes.size and pair.is_true_of(coat.stripes[pair.stripe], stitches)
   }
 
   none_is_missing = every number in 0..coat.stripes.size {
     every at in 0..stitches.size {
-      if coat.stripes[number].crosses(span_of(stitches, at)) { count_at(joins, number, at) == 1 }
+      if coat.stripes[number].crosses(span_of(stitches, at)) { count_at(pairs, number, at) == 1 }
     }
   }
 
-  none_is_repeated = every number: Int, at: Int { count_at(joins, number, at) <= 1 }
+  none_is_repeated = every number: Int, at: Int { count_at(pairs, number, at) <= 1 }
   none_is_extra and none_is_missing and none_is_repeated
 }
 
-spec fn count_at(joins: [Join], number: Int, at: Int) -> Int {
-  joins.count(join => join.stripe == number and join.run.has(at))
+spec fn count_at(pairs: [Pair], number: Int, at: Int) -> Int {
+  pairs.count(pair => pair.stripe == number and pair.run.has(at))
 }
 
-pub fn joins_along(stitches: [Point], coat: Coat) -> List<Join> {
-  claim are_the_joins(result, stitches, coat)
-  claim every join in result { stripes_near(stitches, coat).has(join.stripe) }
+pub fn pairs_along(stitches: [Point], coat: Coat) -> List<Pair> {
+  claim are_the_pairs(result, stitches, coat)
+  claim every pair in result { stripes_near(stitches, coat).has(pair.stripe) }
 
   near = stripes_near(stitches, coat)
-  var joins = List<Join>()
+  var pairs = List<Pair>()
   for done, number in near {
     invariant every other in 0..coat.stripes.size {
       every at in 0..stitches.size {
         if coat.stripes[other].crosses(span_of(stitches, at)) {
-          count_at(joins, other, at) == if near[..done].has(other) { 1 } else { 0 }
+          count_at(pairs, other, at) == if near[..done].has(other) { 1 } else { 0 }
         }
       }
     }
 
     invariant every other: Int, at: Int {
-      count_at(joins, other, at) <= if near[..done].has(other) { 1 } else { 0 }
+      count_at(pairs, other, at) <= if near[..done].has(other) { 1 } else { 0 }
     }
 
-    invariant every join in joins {
-      near.has(join.stripe) and join.is_true_of(coat.stripes[join.stripe], stitches)
+    invariant every pair in pairs {
+      near.has(pair.stripe) and pair.is_true_of(coat.stripes[pair.stripe], stitches)
     }
 
-    joins.extend(joins_of(coat.stripes[number], number, stitches))
+    pairs.extend(pairs_of(coat.stripes[number], number, stitches))
   }
 
-  joins
+  pairs
 }
 
-fn joins_of(stripe: Stripe, number: Int, stitches: [Point]) -> List<Join> {
-  claim every join in result { join.stripe == number and join.is_true_of(stripe, stitches) }
+fn pairs_of(stripe: Stripe, number: Int, stitches: [Point]) -> List<Pair> {
+  claim every pair in result { pair.stripe == number and pair.is_true_of(stripe, stitches) }
   claim every at: Int { count_at(result, number, at) <= 1 }
   claim every at in 0..stitches.size {
     if stripe.crosses(span_of(stitches, at)) { count_at(result, number, at) == 1 }
@@ -134,7 +135,7 @@ fn joins_of(stripe: Stripe, number: Int, stitches: [Point]) -> List<Join> {
 
   band = band_around(stripe.dabs)
   runs_under(stripe, band, stitches)
-    .map(run => Join { stripe: number, run, place: place_to_tie(run, stripe, band, stitches) })
+    .map(run => Pair { stripe: number, run, place: place_to_tie(run, stripe, band, stitches) })
 }
 
 fn runs_under(stripe: Stripe, band: [Vector], stitches: [Point]) -> List<Run> {

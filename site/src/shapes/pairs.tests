@@ -6,22 +6,22 @@ import ../rules/stripe { Dab }
 import ./curves { points, resampled }
 import ./vector { xy }
 
-test "each crossing is one join, in the middle of its stripe" {
-  expect joins_along(seam, sample_coat()).map(join => (join.stripe, join.place))
+test "each crossing is one pair, in the middle of its stripe" {
+  expect pairs_along(seam, sample_coat()).map(pair => (pair.stripe, pair.place))
     == [(1, xy(100.0, 200.0)), (3, xy(230.0, 200.0))]
 }
 
-test "a stripe that crosses a seam twice makes two joins" {
+test "a stripe that crosses a seam twice makes two pairs" {
   there = List.filled_by(30, at => Point { x: 700 + at * 20, y: 1700 })
   back = List.filled_by(30, at => Point { x: 1280 - at * 20, y: 2300 })
-  expect joins_along(there + back, sample_coat()).map(join => join.stripe) == [1, 1]
+  expect pairs_along(there + back, sample_coat()).map(pair => pair.stripe) == [1, 1]
 }
 
 // Where one stripe's threads are tied, on a seam that has a stitch at each even x along y = 200.
 fn threads_of(stripe: Stripe) -> List<Vector> {
   var coat = Coat(Cloth { spacing: SpacingMap.of(_ => 200), plain_areas: [], stitches: seam })
   expect coat.add(stripe)
-  joins_along(seam, coat).map(join => join.place)
+  pairs_along(seam, coat).map(pair => pair.place)
 }
 
 fn through(corners: Str, radius: Radius) -> Stripe {
