@@ -3,8 +3,7 @@ import ../drill/course { Course, Runner }
 import ../drill/lineup { Lineup }
 import ../shapes/hide { Hide }
 import ../shapes/pose
-import ../shapes/vector { Vector, ramp, xy }
-import ../stripes/field { mix }
+import ../shapes/vector { Vector, mix, ramp, xy }
 import ./costume
 import ./paddock { Camera }
 import ./pen { Pen }

@@ -1,5 +1,5 @@
 // The whole cloth as an SVG file for a fabric printer. Its units are millimeters.
-import ../shapes/sheet { path_of }
+import ../shapes/svg { path_of }
 import ./cutout { Circle, Cutout }
 import ./marks { Label }
 import ./plan { Plan }

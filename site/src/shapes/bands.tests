@@ -6,7 +6,7 @@ import ../rules/geometry { Disc }
 import ../stripes/grow { coat_for, sample_designs }
 import ./curves { distance_to_line, is_filled, is_inside, resampled }
 import ./hide { Hide }
-import ./sheet { path_of }
+import ./svg { path_of }
 import ./vector { xy }
 
 // A stripe that runs straight, turns near this place, and runs straight again. It may turn as

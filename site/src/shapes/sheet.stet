@@ -1,7 +1,8 @@
 // The five parts as an SVG file, to print or to cut from.
 import ./layout { Layout, StripedPart, label_place_of, shift_of }
 import ./suit
-import ./vector { Vector, height, width }
+import ./svg { path_of }
+import ./vector { height, width }
 
 pub fn svg_of(layout: Layout) -> Text {
   """
@@ -27,9 +28,4 @@ fn group_for(striped: StripedPart) -> Text {
     <text x="{label.x}" y="{label.y}" font-size="20" text-anchor="middle">{striped.part.label}</text>
     </g>
     """
-}
-
-pub fn path_of(outline: [Vector]) -> Text {
-  corners = outline.map(corner => "{corner.x.to_fixed(1)},{corner.y.to_fixed(1)}")
-  "M{corners.join(" ")}Z"
 }

@@ -52,6 +52,8 @@ pub fn Vector.distance_to_segment(self, from: Vector, to: Vector) -> F64 {
   @distance_to(from.toward(to, share))
 }
 
+pub fn mix(from: F64, to: F64, share: F64) -> F64 { from + (to - from) * share }
+
 // Rises smoothly from 0 at `from` to 1 at `to`.
 pub fn ramp(value: F64, from: F64, to: F64) -> F64 {
   share = ((value - from) / (to - from)).clamp(0.0, 1.0)

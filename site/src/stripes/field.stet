@@ -1,6 +1,6 @@
 // A number for each place on the cloth, which is kept at the corners of a mesh and blended between.
 import ../shapes/curves { distance_to_line }
-import ../shapes/vector { Vector, height, width, xy }
+import ../shapes/vector { Vector, height, mix, width, xy }
 
 const mesh = 10.0
 const columns = 101
@@ -24,8 +24,6 @@ pub fn Field.at(self, place: Vector) -> F64 {
   lower = mix(@values[first + columns], @values[first + columns + 1], x - F64(column))
   mix(upper, lower, y - F64(row))
 }
-
-pub fn mix(from: F64, to: F64, share: F64) -> F64 { from + (to - from) * share }
 
 // Changes the values within reach of a line. `change` gets the old one, and its distance from the
 // line.

@@ -4,8 +4,7 @@ import ../rules/geometry { Segment }
 import ../rules/stripe { is_short_fork }
 import ../shapes/curves { heading_at, resampled }
 import ../shapes/suit
-import ../shapes/vector { Vector }
-import ./field { mix }
+import ../shapes/vector { Vector, mix }
 import ./guide { Guide, depth_at }
 import ./sketch { Bead, End, Line, Sketch, seam_margin, step }
 

@@ -4,9 +4,9 @@ import ../rules/geometry { Disc, Point }
 import ../rules/strokes { discs_along }
 import ../shapes/curves { distance_to_line, is_inside }
 import ../shapes/suit
-import ../shapes/vector { Vector, ramp, tenths }
+import ../shapes/vector { Vector, mix, ramp, tenths }
 import ./design { Brush, Design, Mark, Style }
-import ./field { Field, corners, mix }
+import ./field { Field, corners }
 import ./flow { Flow }
 
 const broad_percent = 160

@@ -5,7 +5,7 @@ import ../cutting/marks { Label }
 import ../cutting/plan { Plan, all_pieces }
 import ../cutting/ruler { Ruler }
 import ../shapes/curves { Bounds }
-import ../shapes/sheet { path_of }
+import ../shapes/svg { path_of }
 import ../shapes/vector { xy }
 import ../state/studio
 
