@@ -3,9 +3,17 @@ import json { Json }
 import ../shapes/curves { Bounds }
 import ../shapes/suit
 
-pub type FaceHeight = Int where 90 <= it <= 180
-pub type Allowance = Int where 10 <= it <= 30
-pub type ClothWidth = Int where 110 <= it <= 180
+pub const min_face_height_cm = 90
+pub const max_face_height_cm = 180
+pub type FaceHeight = Int where min_face_height_cm <= it <= max_face_height_cm
+
+pub const min_allowance_mm = 10
+pub const max_allowance_mm = 30
+pub type Allowance = Int where min_allowance_mm <= it <= max_allowance_mm
+
+pub const min_cloth_width_cm = 110
+pub const max_cloth_width_cm = 180
+pub type ClothWidth = Int where min_cloth_width_cm <= it <= max_cloth_width_cm
 
 pub data Settings {
   face_height_cm: FaceHeight = 150,  // From the bottom of the legs to the middle of the face hole.

@@ -1,8 +1,13 @@
 // The exact geometry that the rules are stated in. Lengths here are whole tenths of a pixel, so
 // nothing is rounded.
 
-pub const cloth_width = 10_000
-pub const cloth_height = 8_000
+// The mat's size, in whole pixels. style.css gives its canvases the same shape.
+pub const mat_width = 1000
+pub const mat_height = 800
+
+// The same in tenths, since the cloth that's striped covers the mat.
+pub const cloth_width = mat_width * 10
+pub const cloth_height = mat_height * 10
 
 // A stripe is a row of dabs of ink, and this is the farthest that one may be from the next.
 pub const longest_step = 45

@@ -1,10 +1,10 @@
 // Positions and directions in pixels, with y pointing down. Tracing and drawing are done in these,
 // and the rules in exact Points.
-import ../rules/geometry { Point, cloth_height, cloth_width }
+import ../rules/geometry { Point, cloth_height, cloth_width, mat_height, mat_width }
 
 pub const tenths = 10.0
-pub const width: F64 = F64(cloth_width) / tenths
-pub const height: F64 = F64(cloth_height) / tenths
+pub const width: F64 = F64(mat_width)
+pub const height: F64 = F64(mat_height)
 
 pub data Vector { x: F64 = 0.0, y: F64 = 0.0 }
 pub Vector is vector

@@ -35,12 +35,12 @@ task grow {
 
 fn forget_history() {
   @history.clear()
-  @trial_style = none
+  drop_style()
 }
 
 // Changes the design, as one step of its history.
 pub fn wear(changed: Design) {
-  @trial_style = none
+  drop_style()
   if changed == @saved.value { return }
   @history.record(@saved.value)
   @saved.set(changed)
@@ -70,13 +70,13 @@ pub fn shuffle() {
 }
 
 pub fn step_back() {
-  @trial_style = none
+  drop_style()
   var earlier = copy @saved.value
   if @history.undo(edit earlier) { @saved.set(earlier) }
 }
 
 pub fn step_forward() {
-  @trial_style = none
+  drop_style()
   var later = copy @saved.value
   if @history.redo(edit later) { @saved.set(later) }
 }

@@ -1,6 +1,6 @@
 // What the keeper draws and chooses. It's all that is saved, since the stripes follow from it.
 import json { Json }
-import ../rules/geometry { Point }
+import ../rules/geometry { Point, mat_height, mat_width }
 import ../rules/strokes { is_brushed }
 import ../shapes/curves { distance_to_line }
 import ../shapes/vector { Vector, xy }
@@ -8,17 +8,31 @@ import ../shapes/vector { Vector, xy }
 pub type Brush = direction | broad | fine | plain
 pub Brush is Json
 
-pub type BrushRadius = Int where 12 <= it <= 56
-pub type Percent = Int where 0 <= it <= 100
-pub type BaseSpacing = Int where 18 <= it <= 48
-pub type Boldness = Int where 25 <= it <= 75
+pub const min_brush_radius = 12
+pub const max_brush_radius = 56
+pub type BrushRadius = Int where min_brush_radius <= it <= max_brush_radius
+
+pub const min_percent = 0
+pub const max_percent = 100
+pub type Percent = Int where min_percent <= it <= max_percent
+
+pub const min_spacing = 18
+pub const max_spacing = 48
+pub type BaseSpacing = Int where min_spacing <= it <= max_spacing
+
+pub const min_boldness = 25
+pub const max_boldness = 75
+pub type Boldness = Int where min_boldness <= it <= max_boldness
 
 // A whole pixel of the cloth.
-pub data Spot { x: Int, y: Int } where 0 <= x <= 1000 and 0 <= y <= 800
+pub data Spot { x: Int, y: Int } where 0 <= x <= mat_width and 0 <= y <= mat_height
 pub Spot is Json
 
 pub fn Spot.near(place: Vector) -> Spot {
-  Spot { x: place.x.round().to_int_clamped(0, 1000), y: place.y.round().to_int_clamped(0, 800) }
+  Spot {
+    x: place.x.round().to_int_clamped(0, mat_width),
+    y: place.y.round().to_int_clamped(0, mat_height),
+  }
 }
 
 pub fn Spot.place(self) -> Vector { xy(F64(@x), F64(@y)) }

@@ -1,10 +1,12 @@
 // A number for each place on the cloth, which is kept at the corners of a mesh and blended between.
+import ../rules/geometry { mat_height, mat_width }
 import ../shapes/curves { distance_to_line }
 import ../shapes/vector { Vector, height, mix, width, xy }
 
-const mesh = 10.0
-const columns = 101
-const rows = 81
+const mesh_pixels = 10
+const mesh: F64 = F64(mesh_pixels)
+const columns = mat_width / mesh_pixels + 1
+const rows = mat_height / mesh_pixels + 1
 
 pub data Field { values: List<F64> }
 

@@ -58,8 +58,8 @@ view Tools() {
     <p class="hint">{hand.tool.hint}</p>
     <Slider
       label="Brush size"
-      low={12}
-      high={56}
+      low={design.min_brush_radius}
+      high={design.max_brush_radius}
       amount={hand.radius}
       is_disabled={hand.tool is :direction | :eraser}
       on.slide={hand.set_radius(value)}
@@ -90,29 +90,29 @@ view Styling() {
   >
     <Slider
       label="Spacing"
-      low={18}
-      high={48}
+      low={design.min_spacing}
+      high={design.max_spacing}
       amount={@style.spacing}
       on.slide={studio.try_style(Style { ..@style, spacing: value })}
     />
     <Slider
       label="Boldness"
-      low={25}
-      high={75}
+      low={design.min_boldness}
+      high={design.max_boldness}
       amount={@style.boldness}
       on.slide={studio.try_style(Style { ..@style, boldness: value })}
     />
     <Slider
       label="Forking"
-      low={0}
-      high={100}
+      low={design.min_percent}
+      high={design.max_percent}
       amount={@style.forking}
       on.slide={studio.try_style(Style { ..@style, forking: value })}
     />
     <Slider
       label="Waviness"
-      low={0}
-      high={100}
+      low={design.min_percent}
+      high={design.max_percent}
       amount={@style.waviness}
       on.slide={studio.try_style(Style { ..@style, waviness: value })}
     />

@@ -5,6 +5,7 @@ import widgets/toasts
 import ../cutting/cutout { cutouts_of }
 import ../cutting/plan { Outcome, Plan, plan_for }
 import ../cutting/printout { svg_of }
+import ../cutting/settings
 import ../state/cutter
 import ../state/studio
 import ./cloth { Cloth }
@@ -69,8 +70,8 @@ view Measurements() {
     <Setting
       label="Face height"
       unit="cm"
-      low={90}
-      high={180}
+      low={settings.min_face_height_cm}
+      high={settings.max_face_height_cm}
       hint=", from the bottom of the legs to the middle of the face hole"
       amount={cutter.chosen.face_height_cm}
       on.choose={cutter.set_face_height(value)}
@@ -78,16 +79,16 @@ view Measurements() {
     <Setting
       label="Seam allowance"
       unit="mm"
-      low={10}
-      high={30}
+      low={settings.min_allowance_mm}
+      high={settings.max_allowance_mm}
       amount={cutter.chosen.allowance_mm}
       on.choose={cutter.set_allowance(value)}
     />
     <Setting
       label="Cloth width"
       unit="cm"
-      low={110}
-      high={180}
+      low={settings.min_cloth_width_cm}
+      high={settings.max_cloth_width_cm}
       amount={cutter.chosen.cloth_width_cm}
       on.choose={cutter.set_cloth_width(value)}
     />
