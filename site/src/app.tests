@@ -1,10 +1,11 @@
 import test_tabs { css, open_tab, wait }
+import ./helpers/designs { mark, upright }
 import ./helpers/page {
   inks, on_screen, open_blank_suit, open_unmarked, open_with, paint, report, run_drill,
-  saved_design, set, start_stroke, stroke, suit, tally, upright, verdicts,
+  saved_design, set, start_stroke, stroke, suit, tally, verdicts,
 }
 import ./shapes/vector { xy }
-import ./stripes/design { Style, mark }
+import ./stripes/design { Style }
 import ./stripes/grow { coat_for }
 import ./stripes/samples
 

@@ -1,9 +1,9 @@
 import random
+import ../helpers/designs { broad_doodle, doodle, doodle_from }
 import ../shapes/bands { bands_of }
 import ../shapes/curves { distance_to_line, heading_at, resampled }
-import ../shapes/suit { Part }
-import ../stripes/design { Design, mark }
-import ../stripes/grow { coat_for, doodle }
+import ../stripes/design { Design }
+import ../stripes/grow { coat_for }
 import ../stripes/samples
 import ./offset { closed }
 import ./plan { chosen, laid_out, laid_out_somehow }
@@ -48,7 +48,7 @@ test "a piece shows the coat on both sides of its sewing line" (seed: u32, setti
   set_time_limit(120s)
   var rng = random.new(seed)
   plan = laid_out_somehow(settings)
-  expect_the_coat_on(plan.pieces[rng.below(10)], plan, coat_for(doodle(edit rng, seed)))
+  expect_the_coat_on(plan.pieces[rng.below(10)], plan, coat_for(doodle_from(edit rng, seed)))
 }
 
 fn expect_plain_marks_bare(design: Design, plan: Plan) {
@@ -69,16 +69,6 @@ test "Barcode's belly stays plain, even in the widest allowance" {
 
 test "so do the quagga's legs, where the marks run off the suit" {
   expect_plain_marks_bare(samples.quagga, laid_out(chosen(90, 30, 150)))
-}
-
-pub fn broad_doodle(seed: u32) -> Design {
-  var rng = random.new(seed)
-  var design = doodle(edit rng, seed)
-  all_round =
-    "200,700 130,400 280,260 500,280 780,90 950,290 780,330 680,600 620,720 550,570 340,560"
-  design.marks.push(mark(:broad, all_round, radius: 56))
-  (design.style.spacing, design.style.boldness) = (48, 75)
-  design
 }
 
 // Goes along the square end of each stripe that leaves the suit. Wherever that's within 5 mm of the
@@ -119,8 +109,7 @@ test "a broad stripe that leaves the suit at a slant runs on for 5 mm" {
 
 test "so does any stripe that isn't tapering off" (seed: u32, is_broad: Bool) {
   set_time_limit(120s)
-  var rng = random.new(seed)
-  _ = expect_stripes_to_run_on(if is_broad { broad_doodle(seed) } else { doodle(edit rng, seed) })
+  _ = expect_stripes_to_run_on(if is_broad { broad_doodle(seed) } else { doodle(seed) })
 }
 
 test "a run-on touches no stripe but its own, or one that forks from it" (seed: u32) {

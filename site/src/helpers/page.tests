@@ -3,18 +3,10 @@ import json
 import test_tabs { BrowserTab, TestColor, css, open_blank_tab, role, wait }
 import ../shapes/curves { points }
 import ../shapes/vector { Vector, xy }
-import ../stripes/design { Design, Style, mark }
+import ../stripes/design { Design }
 
 pub const suit = css("#suit")
 pub const each_line_switch = "A stripe on each line"
-
-// Upright stripes, 30.8 apart, with one through the middle of x = 400.
-pub fn upright() -> Design {
-  Design {
-    marks: [mark(:direction, "400,300 400,400 400,500")],
-    style: Style { spacing: 30, waviness: 0 },
-  }
-}
 
 // Motion is reduced, so that stripes appear at once.
 pub fn first_visit() -> BrowserTab {

@@ -1,9 +1,9 @@
 import codec
 import random
 import sha256
-import ../cutting/cutout { broad_doodle }
+import ../helpers/designs { broad_doodle, sample_designs }
 import ../rules/geometry { Disc }
-import ../stripes/grow { coat_for, sample_designs }
+import ../stripes/grow { coat_for }
 import ./curves { distance_to_line, is_filled, is_inside, resampled }
 import ./hide { Hide }
 import ./svg { path_of }

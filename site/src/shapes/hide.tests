@@ -1,14 +1,14 @@
 import random
-import ../stripes/grow { coat_for, doodle, pokes_into }
+import ../helpers/designs { doodle, doodle_from }
+import ../stripes/grow { coat_for, pokes_into }
 import ../stripes/guide { depth_at }
 import ./bands { corners_across }
-import ./curves { distance_to_line, is_inside, resampled }
+import ./curves { distance_to_line, resampled }
 import ./pose { any_pose }
 
 test "with half the detail, each stripe keeps to its place, and out of plain marks" (seed: u32) {
   set_time_limit(120s)
-  var rng = random.new(seed)
-  design = doodle(edit rng, seed)
+  design = doodle(seed)
   coat = coat_for(design)
   bands = Hide.of(coat).bands
   expect bands.size == coat.stripes.size
@@ -30,7 +30,7 @@ test "with half the detail, each stripe keeps to its place, and out of plain mar
 test "on a trotting animal, a stripe touches no other but its host or its fork" (seed: u32) {
   set_time_limit(120s)
   var rng = random.new(seed)
-  coat = coat_for(doodle(edit rng, seed))
+  coat = coat_for(doodle_from(edit rng, seed))
   pose = any_pose(edit rng)
   bands = Hide.of(coat).bands
   showing = bands.map(

@@ -1,9 +1,9 @@
 import random
+import ../helpers/designs { doodle, mark }
 import ../rules/cloth { Cloth, SpacingMap }
 import ../rules/geometry { Disc, span_of }
 import ../rules/stripe { Dab, Stripe }
-import ../stripes/design { mark }
-import ../stripes/grow { coat_for, doodle }
+import ../stripes/grow { coat_for }
 import ../stripes/guide { depth_at }
 import ../stripes/samples
 import ./bands { turning_dabs }
@@ -110,8 +110,7 @@ fn expect_one_thread_each_time(stripe: Stripe, threads: [Vector], stretches: [Li
 
 test "the threads match the drawn stripes of any doodle, bold or thin" (seed: u32) {
   set_time_limit(120s)
-  var rng = random.new(seed)
-  var design = doodle(edit rng, seed)
+  var design = doodle(seed)
   walks = seam_walks()
   expect_threads_match_drawing(coat_for(design), walks)
 

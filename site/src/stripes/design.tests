@@ -1,8 +1,4 @@
-import ../shapes/curves { points }
-
-pub fn mark(brush: Brush, line: Str, radius: BrushRadius = 30) -> Mark {
-  Mark { brush, radius, spots: points(line).map(Spot.near) }
-}
+import ../helpers/designs { mark }
 
 test "a design is blank until it has a direction" {
   expect Design { marks: [mark(:broad, "100,100")] }.is_blank()

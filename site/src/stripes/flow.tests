@@ -1,4 +1,5 @@
-import ./design { Spot, mark }
+import ../helpers/designs { mark }
+import ./design { Spot }
 
 fn degrees_at(marks: List<Mark>, x: F64, y: F64) -> F64 {
   flow = Flow.of(Design { marks, style: Style { waviness: 0 } })

@@ -1,20 +1,16 @@
 import codec
 import random
 import sha256
+import ../helpers/designs {
+  doodle, doodle_from, lined_doodle, mark, on_each_line, sample_designs, upright,
+}
 import ../shapes/bands { band_around, corners_across }
 import ../shapes/curves { distance_to_line, is_inside, points, resampled }
 import ../shapes/suit
 import ../shapes/vector { Vector, xy }
-import ./design { Brush, Mark, Spot, Style, mark }
+import ./design { Mark, Spot, Style }
 import ./guide { depth_at }
 import ./samples
-
-fn upright(spacing: design.BaseSpacing = 30) -> Design {
-  Design {
-    marks: [mark(:direction, "400,300 400,400 400,500")],
-    style: Style { spacing, waviness: 0 },
-  }
-}
 
 // Where the stripes' middle lines cross a level line, from left to right.
 pub fn crossings(coat: Coat, y: F64, left: F64, right: F64) -> List<F64> {
@@ -69,54 +65,19 @@ test "a stripe tapers to a point at a plain area" {
   expect dabs.any(dab => dab.ink.radius > 70)
 }
 
-// A design such as someone might doodle, with curling strokes of every brush.
-pub fn doodle(edit rng: random.Rng, seed: u32) -> Design {
-  var marks = List<Mark>()
-  for number in 0..1 + rng.below(14) {
-    brush = if number == 0 { Brush.direction } else { Brush.all[rng.below(4)] }
-    spots = wandering_line(edit rng)
-    marks.push(Mark { brush, radius: 12 + rng.below(45), spots })
-  }
-
-  (spacing, boldness) = (18 + rng.below(31), [25, 54, 75, 75][rng.below(4)])
-  Design { marks, style: Style { spacing, boldness, forking: 100, waviness: rng.below(101), seed } }
-}
-
-fn wandering_line(edit rng: random.Rng) -> List<Spot> {
-  var spots = List<Spot>(), place = xy(100.0 + rng.float() * 850.0, 80.0 + rng.float() * 650.0)
-  var angle = rng.float() * 6.3
-  curl = rng.normal() * 0.12
-  for _ in 0..1 + rng.below(50) {
-    spots.push(Spot.near(place))
-    angle += curl + rng.normal() * 0.1
-    place += Vector.at_angle(angle) * 8.0
-  }
-
-  spots
-}
-
 pub fn has_every_proposal(design: Design) -> Bool {
   coat_for(design).stripes == proposals(design, Guide.of(design))
 }
 
 test "the coat accepts every stripe that's proposed for a doodle" (seed: u32) {
   set_time_limit(120s)
-  var rng = random.new(seed)
-  expect has_every_proposal(doodle(edit rng, seed))
+  expect has_every_proposal(doodle(seed))
 }
 
 test "the coat accepts every stripe that's proposed for any design at all" (design: Design) {
   set_time_limit(120s)
   expect has_every_proposal(design)
 }
-
-pub const sample_designs = [
-  samples.starter,
-  samples.plains,
-  samples.grevys,
-  samples.quagga,
-  samples.whorl,
-]
 
 test "the coat accepts every stripe of the designs that come with the page" {
   expect has_every_proposal(sample_designs[each(0..sample_designs.size)])
@@ -125,15 +86,13 @@ test "the coat accepts every stripe of the designs that come with the page" {
 // This one once had a fine fork that was pulled back from a seam, and left touching its host.
 test "a fork near a seam stays a fork" {
   var rng = random.new(8)
-  for seed in 0..92 { _ = doodle(edit rng, u32(seed)) }
-  expect has_every_proposal(doodle(edit rng, 92))
+  for seed in 0..92 { _ = doodle_from(edit rng, u32(seed)) }
+  expect has_every_proposal(doodle_from(edit rng, 92))
 }
 
 // In each of these a fork was wider than its host, a little way along where the host narrows.
 test "a fork is tucked into a host that narrows" {
-  seed: u32 = each(426, 4692)
-  var rng = random.new(seed)
-  expect has_every_proposal(doodle(edit rng, seed))
+  expect has_every_proposal(doodle(each(426, 4692)))
 }
 
 test "a stripe isn't lost for forking inside a tight turn" {
@@ -177,8 +136,7 @@ fn holes_in(design: Design) -> List<Vector> {
 
 test "a doodle's stripes leave no holes" (seed: u32) {
   set_time_limit(120s)
-  var rng = random.new(seed)
-  expect holes_in(doodle(edit rng, seed)) == []
+  expect holes_in(doodle(seed)) == []
 }
 
 // Rings that closed on themselves used to be given up.
@@ -191,10 +149,7 @@ test "a circle is filled with rings" {
   expect holes_in(Design { marks: [Mark { brush: :direction, radius: 30, spots }], style }) == []
 }
 
-test "the eye of a doodled whorl isn't left bare" {
-  var rng = random.new(4506)
-  expect holes_in(doodle(edit rng, 4506)) == []
-}
+test "the eye of a doodled whorl isn't left bare" { expect holes_in(doodle(4506)) == [] }
 
 fn fork_count(forking: design.Percent) -> Int {
   design = Design { ..samples.starter, style: Style { forking } }
@@ -245,7 +200,7 @@ test "Barcode's forks still join when its stripes are fine and thin" {
 test "every fork of a doodle is drawn joined to its host, bold or thin" (seed: u32) {
   set_time_limit(120s)
   var rng = random.new(seed)
-  var design = doodle(edit rng, seed)
+  var design = doodle_from(edit rng, seed)
   expect loose_forks(coat_for(design)) == []
 
   design.marks.push(mark(:fine, "160,330 720,330 720,480 160,480", radius: 56))
@@ -264,8 +219,7 @@ pub fn pokes_into(a: [Vector], b: [Vector]) -> Bool {
 
 test "what's drawn keeps the rules" (seed: u32) {
   set_time_limit(120s)
-  var rng = random.new(seed)
-  expect_drawing_keeps_the_rules(doodle(edit rng, seed))
+  expect_drawing_keeps_the_rules(doodle(seed))
 }
 
 // The proofs are about dabs. This looks at the shapes that are drawn, without the rules' helpers.
@@ -305,7 +259,7 @@ fn asked_for(design: Design, place: Vector) -> F64? {
 test "a coat's spacing is what was last painted there, or else the style's" (seed: u32) {
   set_time_limit(120s)
   var rng = random.new(seed)
-  design = doodle(edit rng, seed)
+  design = doodle_from(edit rng, seed)
   coat = coat_for(design)
   for _ in 0..1000 {
     place = xy(rng.float() * 1000.0, rng.float() * 800.0)
@@ -322,14 +276,12 @@ fn crosses_itself(stripe: Stripe) -> Bool {
 
 test "no stripe crosses itself" (seed: u32) {
   set_time_limit(120s)
-  var rng = random.new(seed)
-  expect not coat_for(doodle(edit rng, seed)).stripes.any(crosses_itself)
+  expect not coat_for(doodle(seed)).stripes.any(crosses_itself)
 }
 
 // A stripe in this one went round in a loop, and then forked across its own other end.
 test "a fork doesn't cut across its own stripe" {
-  var rng = random.new(103)
-  expect not coat_for(doodle(edit rng, 103)).stripes.any(crosses_itself)
+  expect not coat_for(doodle(103)).stripes.any(crosses_itself)
 }
 
 fn fingerprint(design: Design) -> Text {
@@ -363,20 +315,14 @@ test "designs keep the very stripes that they've had" {
   for at, known in [
     "95ef9a072c2c", "b9096a54e5f1", "b151d30506a4", "33eb14fb23d3", "54e0293b9457", "1013540649be",
   ] {
-    var rng = random.new(u32(at + 2))
-    expect fingerprint(doodle(edit rng, u32(at + 2))) == known
+    expect fingerprint(doodle(u32(at + 2))) == known
   }
 }
 
 test "a doodle with bare cloth between a plain mark and the outline only gains a stripe there" {
-  var rng = random.new(1)
-  stripes = coat_for(doodle(edit rng, 1)).stripes
+  stripes = coat_for(doodle(1)).stripes
   expect stripes.size == 31 and fingerprint_of_middles(stripes[..30]) == "586c486a0b70"
   expect Vector.of(stripes[30].start()).distance_to(xy(130.0, 368.0)) < 10.0
-}
-
-pub fn on_each_line(design: Design) -> Design {
-  Design { ..design, style: Style { ..design.style, stripes_each_line: true } }
 }
 
 fn starts_of(coat: Coat) -> List<Vector> { coat.stripes.map(stripe => Vector.of(stripe.start())) }
@@ -482,17 +428,6 @@ fn missed_middles(design: Design) -> List<Vector> {
   }
 
   missed
-}
-
-// Most doodles have only a line or two on the suit, so this adds some more.
-pub fn lined_doodle(seed: u32) -> Design {
-  var rng = random.new(seed)
-  var design = on_each_line(doodle(edit rng, seed))
-  for _ in 0..rng.below(10) {
-    design.marks.push(Mark { brush: :direction, radius: 30, spots: wandering_line(edit rng) })
-  }
-
-  design
 }
 
 test "each line of a doodle that has room starts the next stripe" (seed: u32) {

@@ -1,7 +1,7 @@
+import ../helpers/designs { mark }
 import ../rules/coat { Coat, straight }
 import ../shapes/curves { resampled }
 import ../shapes/vector { xy }
-import ./design { mark }
 
 fn guide_with(marks: List<Mark>) -> Guide {
   Guide.of(Design { marks, style: Style { spacing: 20 } })

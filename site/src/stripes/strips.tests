@@ -1,15 +1,16 @@
 import random
+import ../helpers/designs { mark, on_each_line }
+import ../rules/coat
 import ../rules/stripe { Stripe }
 import ../shapes/curves { distance_to_line, heading_at, resampled }
 import ../shapes/suit
 import ../shapes/vector { Vector, tenths, xy }
-import ./design { Brush, BrushRadius, Design, Mark, Spot, Style, mark }
+import ./design { Brush, BrushRadius, Design, Mark, Spot, Style }
 import ./grow {
   coat_for, crossings, expect_drawing_keeps_the_rules, fingerprint_of_middles, has_every_proposal,
-  loose_forks, on_each_line,
+  loose_forks,
 }
 import ./guide { depth_at }
-import ../rules/coat
 
 fn between_marks(spacing: design.BaseSpacing, upper: Int, lower: Int) -> Design {
   plain = [upper, lower].map(y => mark(:plain, "100,{y} 800,{y}", radius: 40))

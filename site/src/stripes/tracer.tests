@@ -1,7 +1,8 @@
 import random
+import ../helpers/designs { mark }
 import ../rules/coat { Coat }
 import ../shapes/vector { xy }
-import ./design { Design, Style, mark }
+import ./design { Design, Style }
 import ./inking { ink }
 import ./lines { sharpest_turn }
 import ./sketch { step }

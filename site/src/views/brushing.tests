@@ -1,12 +1,13 @@
 import random
 import test_tabs { BrowserTab, css, open_tab, role }
+import ../helpers/designs { on_each_line, upright }
 import ../helpers/page {
   each_line_switch, first_visit, inks, open_blank_suit, open_broad_with, open_unmarked, open_with,
-  paint, saved_design, set, stroke, tally, upright,
+  paint, saved_design, set, stroke, tally,
 }
 import ../shapes/vector { Vector, xy }
 import ../stripes/design { Style }
-import ../stripes/grow { coat_for, on_each_line }
+import ../stripes/grow { coat_for }
 import ../stripes/samples
 
 with test_tabs

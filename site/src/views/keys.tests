@@ -1,6 +1,6 @@
 import test_tabs { css, role }
-import ../helpers/page { open_with, saved_design, start_stroke, stroke, suit, upright }
-import ../stripes/design { mark }
+import ../helpers/designs { mark, upright }
+import ../helpers/page { open_with, saved_design, start_stroke, stroke, suit }
 
 with test_tabs
 

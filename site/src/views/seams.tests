@@ -1,12 +1,12 @@
 import test_tabs { BrowserTab, TestColor, css, role }
+import ../helpers/designs { upright }
 import ../helpers/page {
   color, each_line_switch, inks, on_screen, open_broad_with, open_with, paint, saved_design, set,
-  stroke, upright,
+  stroke,
 }
 import ../rules/stripe { Stripe }
 import ../shapes/curves { distance_to_line, is_inside, points }
 import ../shapes/suit { Part }
-import ../stripes/design { Design, Style }
 import ../stripes/grow { coat_for }
 import ../stripes/guide { depth_at }
 import ../stripes/samples
@@ -180,7 +180,7 @@ test "choosing a seam colors all of its thin stripes, and no others" {
 
 test "the keyboard picks out each stripe that has a thread, one at a time" {
   set_time_limit(120s)
-  design = Design { ..upright(), style: Style { spacing: 48, waviness: 0 } }
+  design = upright(spacing: 48)
   coat = coat_for(design)
   var unseen = Layout.of(coat).seams.flat_map(paired => paired.pairs.map(pair => pair.stripe))
   tab = open_with(design)

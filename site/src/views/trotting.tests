@@ -1,20 +1,16 @@
 import json
 import test_tabs { BrowserTab, css, open_tab, role, wait }
 import ../drill/herd { Herd }
+import ../helpers/designs { mark, on_each_line, ruled, upright }
 import ../helpers/page {
   each_line_switch, first_visit, open_blank_suit, open_unmarked, open_with, paint, report,
-  run_drill, saved_design, set, tally, upright, verdicts,
+  run_drill, saved_design, set, tally, verdicts,
 }
 import ../shapes/vector { Vector, xy }
-import ../stripes/design { Design, Style, mark }
-import ../stripes/grow { on_each_line }
+import ../stripes/design { Design }
 import ../stripes/samples
 
 with test_tabs
-
-fn ruled(line: Str, spacing: design.BaseSpacing = 30) -> Design {
-  Design { marks: [mark(:direction, line)], style: Style { spacing, waviness: 0 } }
-}
 
 // Against upright stripes that are 30 apart, these are 75%, 0% and 50% alike.
 fn three_designs() -> List<Design> {
@@ -127,7 +123,7 @@ fn edges_on(tab: BrowserTab, figure: Figure) -> List<Int> {
   })
 }
 
-fn broad_upright() -> Design { ruled("400,300 400,400 400,500", spacing: 48) }
+fn broad_upright() -> Design { upright(spacing: 48) }
 fn broad_level() -> Design { ruled("300,400 400,400 500,400", spacing: 48) }
 
 test "each card shows its zebra's own design" {
