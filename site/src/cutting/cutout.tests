@@ -1,28 +1,13 @@
 import random
 import ../helpers/designs { broad_doodle, doodle, doodle_from }
+import ../helpers/outlines { Inking, closed }
 import ../shapes/bands { bands_of }
 import ../shapes/curves { distance_to_line, heading_at, resampled }
 import ../stripes/design { Design }
 import ../stripes/grow { coat_for }
 import ../stripes/samples
-import ./offset { closed }
 import ./plan { chosen, laid_out, laid_out_somehow }
 import ./settings { Settings }
-
-// The bands that come near a place are quick to pick out.
-pub data Inking { bands: List<(Bounds, List<Vector>)> }
-
-pub fn Inking.of(bands: [List<Vector>]) -> Inking {
-  Inking { bands: bands.map(band => (Bounds.around(band), band)) }
-}
-
-pub fn Inking.has(self, place: Vector) -> Bool {
-  @bands.any(((box, band)) => {
-    box.low.x <= place.x <= box.high.x
-      and box.low.y <= place.y <= box.high.y
-      and is_inside(place, band)
-  })
-}
 
 fn Cutout.has_run_on_at(self, place: Vector) -> Bool {
   @run_ons.any(end => end.center.distance_to(place) < end.radius)

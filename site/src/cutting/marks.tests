@@ -1,5 +1,5 @@
+import ../helpers/outlines { closed }
 import ../shapes/curves { distance_to_line, is_inside, resampled }
-import ./offset { closed }
 import ./plan { Plan, chosen, laid_out, laid_out_somehow }
 import ./settings { Settings }
 import ./sewing { sewing_line_of }

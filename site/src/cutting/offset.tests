@@ -1,10 +1,9 @@
+import ../helpers/outlines { closed }
 import ../shapes/curves { distance_to_line, is_inside, length_of, points }
 import ../shapes/suit { Part }
 import ../shapes/vector { xy }
-import ./settings { Allowance, FaceHeight, Settings }
+import ./settings { Settings }
 import ./sewing { sewing_line_of }
-
-pub fn closed(line: [Vector]) -> List<Vector> { line + line[..1] }
 
 test "an L gets five round corners and a sharp one" {
   line = outside_of(points("0,0 50,0 50,50 100,50 100,100 0,100"), 10.0)

@@ -1,5 +1,5 @@
+import ../helpers/outlines { closed }
 import ../shapes/curves { Bounds, distance_to_line, is_inside }
-import ./offset { closed }
 
 pub fn laid_out(settings: Settings) -> Plan {
   :laid_out(plan) = plan_for(settings) else panic("a piece is too wide")

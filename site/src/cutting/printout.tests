@@ -1,13 +1,13 @@
 // These read the saved file back, and use nothing else of what went into it.
 import ../helpers/designs { broad_doodle }
+import ../helpers/outlines { Inking, closed }
 import ../shapes/curves { Bounds, distance_to_line, heading_at, is_inside, length_of, points }
 import ../shapes/suit { Part }
 import ../shapes/vector { Vector, xy }
 import ../stripes/design { Design }
 import ../stripes/grow { coat_for }
 import ../stripes/samples
-import ./cutout { Inking, cutouts_of }
-import ./offset { closed }
+import ./cutout { cutouts_of }
 import ./plan { Piece, chosen, laid_out }
 import ./settings { Settings }
 

@@ -1,10 +1,10 @@
-import codec
 import random
-import sha256
+import ../helpers/coats { middle_of, short_hash }
 import ../helpers/designs { broad_doodle, sample_designs }
+import ../helpers/outlines { is_filled }
 import ../rules/geometry { Disc }
 import ../stripes/grow { coat_for }
-import ./curves { distance_to_line, is_filled, is_inside, resampled }
+import ./curves { distance_to_line, is_inside, resampled }
 import ./hide { Hide }
 import ./svg { path_of }
 import ./vector { xy }
@@ -38,20 +38,6 @@ fn kinked_dabs(kink: Vector, edit rng: random.Rng) -> List<Dab> {
   }
 
   dabs
-}
-
-fn middle_of(dabs: [Dab]) -> List<Vector> { dabs.map(dab => Vector.of(dab.ink.center)) }
-
-// Two corners of the band that are on the dab's rim, straight across from each other.
-pub fn corners_across(dab: Dab, band: [Vector]) -> List<Vector>? {
-  (center, radius) = (Vector.of(dab.ink.center), F64(dab.ink.radius) / tenths)
-  on_the_rim = band.filter(corner => (corner.distance_to(center) - radius).abs() < 0.001)
-  for corner in on_the_rim {
-    other = on_the_rim.first_where(other => corner.toward(other, 0.5).distance_to(center) < 0.001)
-    if other is some(across) { return [corner, across] }
-  }
-
-  none
 }
 
 // The white places on the lines that go straight across the stripe at each dab but its ends.
@@ -100,7 +86,7 @@ test "the designs that come with the page keep the very bands that they've had" 
   fingerprints = sample_designs.map(design => {
     coat = coat_for(design)
     paths = (bands_of(coat) + Hide.of(coat).bands).map(path_of)
-    codec.hex(sha256.sha256(paths.join(""))[..6])
+    short_hash(paths.join(""))
   })
 
   expect fingerprints

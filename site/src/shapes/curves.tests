@@ -1,4 +1,4 @@
-import math { pi }
+import ../helpers/outlines { is_filled }
 
 test "a curve passes through its knots" {
   line = curve("0,0 10,5 30,0")
@@ -24,18 +24,6 @@ test "a notch isn't inside its outline" {
   notched = points("0,0 10,0 10,10 5,2 0,10")
   expect is_inside(xy(1.0, 5.0), notched)
   expect not is_inside(xy(5.0, 5.0), notched)
-}
-
-// A canvas and an SVG both fill a place if the outline goes round it at all. This adds up the
-// angles that are seen from there, so it shares nothing with `is_inside`.
-pub fn is_filled(place: Vector, outline: [Vector]) -> Bool {
-  var turned = 0.0
-  for at, corner in outline {
-    (from, to) = (corner - place, outline[(at + 1) % outline.size] - place)
-    turned += from.sideways().dot(to).atan2(from.dot(to))
-  }
-
-  turned.abs() > pi
 }
 
 test "a place is inside any outline just if it would be filled" (corners: List<(u8, u8)>) {

@@ -1,8 +1,8 @@
 import random
 import ../helpers/designs { doodle, doodle_from }
-import ../stripes/grow { coat_for, pokes_into }
+import ../helpers/outlines { corners_across, pokes_into }
+import ../stripes/grow { coat_for }
 import ../stripes/guide { depth_at }
-import ./bands { corners_across }
 import ./curves { distance_to_line, resampled }
 import ./pose { any_pose }
 

@@ -1,5 +1,7 @@
 import random
+import ../helpers/coats { middle_of }
 import ../helpers/designs { doodle, mark }
+import ../helpers/outlines { is_filled }
 import ../rules/cloth { Cloth, SpacingMap }
 import ../rules/geometry { Disc, span_of }
 import ../rules/stripe { Dab, Stripe }
@@ -7,7 +9,7 @@ import ../stripes/grow { coat_for }
 import ../stripes/guide { depth_at }
 import ../stripes/samples
 import ./bands { turning_dabs }
-import ./curves { distance_to_line, heading_at, is_filled, length_of, resampled }
+import ./curves { distance_to_line, heading_at, length_of, resampled }
 
 fn StripedPart.stripes_at(self, place: Vector) -> List<Int> {
   @prints.filter(print => is_inside(place, print.band)).map(print => print.stripe)
@@ -98,7 +100,7 @@ fn expect_one_thread_each_time(stripe: Stripe, threads: [Vector], stretches: [Li
 
   // It only barely touches if it lies on no more than 2 pixels of the seam, and its middle doesn't
   // cross.
-  middle = stripe.dabs.map(dab => Vector.of(dab.ink.center))
+  middle = middle_of(stripe.dabs)
   for visit in visits {
     is_plain = stretches.any(stretch => visit.has(stretch[0]) and length_of(stretch) > 2.1)
     crosses = visit.any(place => distance_to_line(place, middle) < 0.05)

@@ -1,29 +1,18 @@
-import codec
 import random
-import sha256
+import ../helpers/coats {
+  crossings, expect_drawing_keeps_the_rules, fingerprint_of_middles, holes_in, loose_forks,
+  middle_of, middles_of, short_hash, spacing_at,
+}
 import ../helpers/designs {
   doodle, doodle_from, lined_doodle, mark, on_each_line, sample_designs, upright,
 }
-import ../shapes/bands { band_around, corners_across }
-import ../shapes/curves { distance_to_line, is_inside, points, resampled }
+import ../shapes/bands { band_around }
+import ../shapes/curves { distance_to_line, is_inside, points }
 import ../shapes/suit
 import ../shapes/vector { Vector, xy }
 import ./design { Mark, Spot, Style }
 import ./guide { depth_at }
 import ./samples
-
-// Where the stripes' middle lines cross a level line, from left to right.
-pub fn crossings(coat: Coat, y: F64, left: F64, right: F64) -> List<F64> {
-  var found = List<F64>()
-  for stripe in coat.stripes {
-    for at in 1..stripe.dabs.size {
-      (a, b) = (Vector.of(stripe.dabs[at - 1].ink.center), Vector.of(stripe.dabs[at].ink.center))
-      if (a.y < y) != (b.y < y) and left <= a.x <= right { found.push(a.x) }
-    }
-  }
-
-  found.sorted()
-}
 
 test "a suit with no direction has no stripes" {
   expect coat_for(Design {}).stripes.is_empty()
@@ -65,6 +54,7 @@ test "a stripe tapers to a point at a plain area" {
   expect dabs.any(dab => dab.ink.radius > 70)
 }
 
+// Other files' tests use this too. It's here since `proposals` is private.
 pub fn has_every_proposal(design: Design) -> Bool {
   coat_for(design).stripes == proposals(design, Guide.of(design))
 }
@@ -108,7 +98,7 @@ test "a stripe isn't lost for forking inside a tight turn" {
 test "no part of the starter's cloth is far from a stripe" {
   coat = coat_for(samples.starter)
   guide = Guide.of(samples.starter)
-  lines = coat.stripes.map(stripe => stripe.dabs.map(dab => Vector.of(dab.ink.center)))
+  lines = middles_of(coat)
   for x in 100..960 by 15 {
     for y in 80..720 by 15 {
       place = xy(F64(x), F64(y))
@@ -116,22 +106,6 @@ test "no part of the starter's cloth is far from a stripe" {
       expect lines.any(line => distance_to_line(place, line) < guide.spacing(place) * 1.2)
     }
   }
-}
-
-// The places that are over one and a half spacings from any stripe. A stripe has to stop short of a
-// plain mark, and is given up if it would end along a seam, so this doesn't look right beside
-// those.
-fn holes_in(design: Design) -> List<Vector> {
-  coat = coat_for(design)
-  middles = coat.stripes.flat_map(stripe => stripe.dabs.map(dab => Vector.of(dab.ink.center)))
-  plain_marks = design.marks_of(:plain)
-  List.filled_by(50 * 40, at => xy(F64(at % 50 * 20), F64(at / 50 * 20))).filter(place => {
-    spacing = F64(coat.cloth.spacing.at(place.point())) / 10.0
-    depth_at(place) > 1.0
-      and middles.all(middle => middle.distance_to(place) > spacing * 1.5)
-      and suit.distance_to_seam(place) > 7.0
-      and plain_marks.all(plain => distance_to_line(place, plain.line()) > plain.reach() + spacing)
-  })
 }
 
 test "a doodle's stripes leave no holes" (seed: u32) {
@@ -171,24 +145,6 @@ test "a fork ends inside its host's ink" (seed: u32) {
   }
 }
 
-// The ends that are counted as forks, but where the drawn stripe is cut off or misses its host.
-pub fn loose_forks(coat: Coat) -> List<Vector> {
-  var loose = List<Vector>()
-  for stripe in coat.stripes {
-    band = band_around(stripe.dabs)
-    for end in [stripe.dabs[0], stripe.dabs[stripe.dabs.size - 1]] {
-      host = band_around(coat.stripes[end.host else continue].dabs)
-      blunt_end = resampled(corners_across(end, band) else panic("a band has its ends"), 0.1)
-      is_whole = stripe.dabs.all(dab => dab.host is none or dab.ink.radius > 0)
-      if not (is_whole and blunt_end.any(place => is_inside(place, host))) {
-        loose.push(Vector.of(end.ink.center))
-      }
-    }
-  }
-
-  loose
-}
-
 test "Barcode's forks still join when its stripes are fine and thin" {
   var design = samples.grevys
   design.marks.push(mark(:fine, "150,420 700,440", radius: 40))
@@ -208,38 +164,9 @@ test "every fork of a doodle is drawn joined to its host, bold or thin" (seed: u
   expect loose_forks(coat_for(design)) == []
 }
 
-fn overlap(a: [Vector], b: [Vector]) -> Bool { pokes_into(a, b) or pokes_into(b, a) }
-
-pub fn pokes_into(a: [Vector], b: [Vector]) -> Bool {
-  (xs, ys) = (b.map(corner => corner.x), b.map(corner => corner.y))
-  (left, right, top, bottom) =
-    (xs.min() else 0.0, xs.max() else 0.0, ys.min() else 0.0, ys.max() else 0.0)
-  a.any(corner => left <= corner.x <= right and top <= corner.y <= bottom and is_inside(corner, b))
-}
-
 test "what's drawn keeps the rules" (seed: u32) {
   set_time_limit(120s)
   expect_drawing_keeps_the_rules(doodle(seed))
-}
-
-// The proofs are about dabs. This looks at the shapes that are drawn, without the rules' helpers.
-pub fn expect_drawing_keeps_the_rules(design: Design) {
-  coat = coat_for(design)
-  bands = coat.stripes.map(stripe => band_around(stripe.dabs))
-  middles = coat.stripes.map(stripe => stripe.dabs.map(dab => Vector.of(dab.ink.center)))
-  for plain in design.marks_of(:plain) {
-    line = plain.line()
-    expect bands.all(band => band.all(corner => distance_to_line(corner, line) > plain.reach()))
-  }
-
-  for later, stripe in coat.stripes {
-    spacing = F64(coat.cloth.spacing.at(stripe.start())) / 10.0
-    for earlier in 0..later {
-      expect distance_to_line(Vector.of(stripe.start()), middles[earlier]) > spacing
-      is_a_fork = stripe.dabs.any(dab => dab.host == earlier)
-      expect is_a_fork or not overlap(bands[later], bands[earlier])
-    }
-  }
 }
 
 // The spacing that the keeper asked for, in pixels. It's none where a mark is fading out. The
@@ -264,7 +191,7 @@ test "a coat's spacing is what was last painted there, or else the style's" (see
   for _ in 0..1000 {
     place = xy(rng.float() * 1000.0, rng.float() * 800.0)
     wanted = asked_for(design, place) else continue
-    expect (F64(coat.cloth.spacing.at(place.point())) / 10.0).is_near(wanted, 0.05)
+    expect spacing_at(coat, place).is_near(wanted, 0.05)
   }
 }
 
@@ -293,17 +220,7 @@ fn fingerprint(design: Design) -> Text {
     }
   }
 
-  codec.hex(sha256.sha256(text)[..6])
-}
-
-// This one leaves out the stripes' widths, since a stripe may thin to make room for a new one.
-pub fn fingerprint_of_middles(stripes: [Stripe]) -> Text {
-  lines = stripes.map(stripe => {
-    dabs = stripe.dabs.map(dab => "{dab.ink.center.x},{dab.ink.center.y},{dab.host else -1}")
-    "{stripe.seed}: {dabs.join(" ")}"
-  })
-
-  codec.hex(sha256.sha256(lines.join("\n"))[..6])
+  short_hash(text)
 }
 
 // Someone may have had these printed, so not one dab may move. The fingerprints were taken before
@@ -383,9 +300,7 @@ test "a line whose middle is on a seam starts a stripe across it" {
 }
 
 fn is_within_reach(stripes: [Stripe], place: Vector, reach: F64) -> Bool {
-  stripes.any(
-    stripe => stripe.dabs.any(dab => Vector.of(dab.ink.center).distance_to(place) < reach)
-  )
+  stripes.any(stripe => middle_of(stripe.dabs).any(center => center.distance_to(place) < reach))
 }
 
 // How far a stripe could surely run from here, turning gently, and end clear of the seams.

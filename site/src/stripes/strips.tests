@@ -1,15 +1,16 @@
 import random
+import ../helpers/coats {
+  crossings, expect_drawing_keeps_the_rules, fingerprint_of_middles, loose_forks, middle_of,
+  spacing_at,
+}
 import ../helpers/designs { mark, on_each_line }
 import ../rules/coat
 import ../rules/stripe { Stripe }
 import ../shapes/curves { distance_to_line, heading_at, resampled }
 import ../shapes/suit
-import ../shapes/vector { Vector, tenths, xy }
+import ../shapes/vector { Vector, xy }
 import ./design { Brush, BrushRadius, Design, Mark, Spot, Style }
-import ./grow {
-  coat_for, crossings, expect_drawing_keeps_the_rules, fingerprint_of_middles, has_every_proposal,
-  loose_forks,
-}
+import ./grow { coat_for, has_every_proposal }
 import ./guide { depth_at }
 
 fn between_marks(spacing: design.BaseSpacing, upper: Int, lower: Int) -> Design {
@@ -107,12 +108,12 @@ fn showing_of(stripe: Stripe, coat: coat.Coat) -> List<Vector> {
 fn bare_places(strip: Strip) -> List<Vector> {
   coat = coat_for(strip.design)
   inked = coat.stripes.flat_map(stripe => showing_of(stripe, coat))
-  all = coat.stripes.flat_map(stripe => stripe.dabs.map(dab => Vector.of(dab.ink.center)))
+  all = coat.stripes.flat_map(stripe => middle_of(stripe.dabs))
   own = inked.filter(place => distance_to_line(place, strip.middle) < strip.width / 2.0)
   beyond = all.filter(place => distance_to_line(place, strip.middle) > strip.width / 2.0)
   plain_marks = strip.design.marks_of(:plain)
   resampled(strip.middle, 5.0).filter(place => {
-    spacing = F64(coat.cloth.spacing.at(place.point())) / tenths
+    spacing = spacing_at(coat, place)
     farthest = spacing * 1.25 + if suit.distance_to_seam(place) < spacing { 7.0 } else { 0.0 }
     depth_at(place) >= 19.0
       and plain_marks.all(plain => distance_to_line(place, plain.line()) >= plain.reach() + 19.0)

@@ -1,4 +1,5 @@
 import test_tabs { BrowserTab, TestColor, css, role }
+import ../helpers/coats { middle_of }
 import ../helpers/designs { upright }
 import ../helpers/page {
   color, each_line_switch, inks, on_screen, open_broad_with, open_with, paint, saved_design, set,
@@ -174,7 +175,7 @@ test "choosing a seam colors all of its thin stripes, and no others" {
 
   chest = suit.seams[2].stitches.map(Vector.of)
   for stripe in colored {
-    expect stripe.dabs.any(dab => distance_to_line(Vector.of(dab.ink.center), chest) < 2.5)
+    expect middle_of(stripe.dabs).any(center => distance_to_line(center, chest) < 2.5)
   }
 }
 
