@@ -1,12 +1,12 @@
 import random
 import ../helpers/designs { broad_doodle, doodle, doodle_from }
 import ../helpers/outlines { Inking, closed }
+import ../helpers/plans { chosen, laid_out, laid_out_somehow }
 import ../shapes/bands { bands_of }
 import ../shapes/curves { distance_to_line, heading_at, resampled }
 import ../stripes/design { Design }
 import ../stripes/grow { coat_for }
 import ../stripes/samples
-import ./plan { chosen, laid_out, laid_out_somehow }
 import ./settings { Settings }
 
 fn Cutout.has_run_on_at(self, place: Vector) -> Bool {

@@ -1,6 +1,7 @@
 import ../helpers/outlines { closed }
+import ../helpers/plans { chosen, laid_out, laid_out_somehow }
 import ../shapes/curves { distance_to_line, is_inside, resampled }
-import ./plan { Plan, chosen, laid_out, laid_out_somehow }
+import ./plan { Plan }
 import ./settings { Settings }
 import ./sewing { sewing_line_of }
 

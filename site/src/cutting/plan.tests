@@ -1,14 +1,6 @@
 import ../helpers/outlines { closed }
+import ../helpers/plans { chosen, laid_out, laid_out_somehow }
 import ../shapes/curves { Bounds, distance_to_line, is_inside }
-
-pub fn laid_out(settings: Settings) -> Plan {
-  :laid_out(plan) = plan_for(settings) else panic("a piece is too wide")
-  plan
-}
-
-pub fn chosen(face_height_cm: Int, allowance_mm: Int, cloth_width_cm: Int) -> Settings {
-  Settings { face_height_cm, allowance_mm, cloth_width_cm }
-}
 
 fn expect_size(plan: Plan, part: Part, width: F64, height: F64) {
   both = plan.pieces.filter(placed => placed.piece.part == part)
@@ -63,18 +55,6 @@ fn expect_clear_of(line: [Vector], other: [Vector]) {
       if low.x - 10.0 < point.x < high.x + 10.0 and low.y - 10.0 < point.y < high.y + 10.0 {
         expect distance_to_line(point, stretch) > 9.999
       }
-    }
-  }
-}
-
-// Where the cloth is too narrow, this takes the width that's advised.
-pub fn laid_out_somehow(settings: Settings) -> Plan {
-  match plan_for(settings) {
-    :laid_out(plan) => plan
-    :too_wide(_, cloth_width_cm) => {
-      expect plan_for(Settings { ..settings, cloth_width_cm: cloth_width_cm - 1 })
-        is :too_wide(_, _)
-      laid_out(Settings { ..settings, cloth_width_cm })
     }
   }
 }

@@ -1,6 +1,8 @@
 // These read the saved file back, and use nothing else of what went into it.
 import ../helpers/designs { broad_doodle }
 import ../helpers/outlines { Inking, closed }
+import ../helpers/plans { chosen, laid_out }
+import ../helpers/printouts { Printed, between, paths_in, piece_in }
 import ../shapes/curves { Bounds, distance_to_line, heading_at, is_inside, length_of, points }
 import ../shapes/suit { Part }
 import ../shapes/vector { Vector, xy }
@@ -8,49 +10,11 @@ import ../stripes/design { Design }
 import ../stripes/grow { coat_for }
 import ../stripes/samples
 import ./cutout { cutouts_of }
-import ./plan { Piece, chosen, laid_out }
 import ./settings { Settings }
 
 fn file_for(design: Design, settings: Settings = Settings {}) -> Text {
   plan = laid_out(settings)
   svg_of(plan, cutouts_of(plan, coat_for(design)))
-}
-
-fn between(text: Str, before: Str, after: Str) -> Text {
-  (text.cut_text(before).1 else panic("there's no {before}")).cut_text(after).0
-}
-
-pub fn paths_in(markup: Str, class: Str) -> List<List<Vector>> {
-  data = between("{between(markup, "<path class=\"{class}\"", "/>")}", ` d="`, `"`)
-  data.split('Z').list().filter(path => not path.is_empty()).map(path => points(path[1..]))
-}
-
-data Printed {
-  sewing: List<Vector>,
-  cutting: List<Vector>,
-  bands: List<List<Vector>>,
-  tips: List<Vector>,
-}
-
-fn piece_in(file: Str, id: Str) -> Printed {
-  group = between(file, "<g class=\"piece\" id=\"{id}\">", `<g class="piece"`)
-  [sewing] = paths_in(group, "sewing-line") else panic("a piece has one sewing line")
-  [cutting] = paths_in(group, "cutting-line") else panic("a piece has one cutting line")
-
-  // The stripes are trimmed to the very line that's cut.
-  expect points(between(group, "<clipPath id=\"{id}-cut\"><path d=\"M", "Z")) == cutting
-  expect group.contains("<g clip-path=\"url(#{id}-cut)\">\n<path class=\"stripes\"")
-  tips = paths_in(group, "notches").map(notch => notch[0])
-  Printed { sewing, cutting, bands: paths_in(group, "stripes"), tips }
-}
-
-// Whether the file, which has the first settings, prints ink on a piece at this place of the suit.
-pub fn is_inked(file: Str, piece: Piece, place: Vector) -> Bool {
-  placed = laid_out(Settings {}).pieces.first_where(placed => placed.piece == piece)
-    else panic("every piece is laid out")
-  (printed, on_cloth) = (piece_in(file, piece.id()), placed.on_cloth(place))
-  expect is_inside(on_cloth, printed.sewing)
-  Inking.of(printed.bands).has(on_cloth)
 }
 
 test "the file has ten pieces, one face hole and a bar of 100 mm" {

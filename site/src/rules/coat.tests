@@ -1,21 +1,8 @@
+import ../helpers/stripes { coat_with, straight }
 import ./cloth { Spacing, SpacingMap }
 import ./stripe { Dab }
 
-fn coat_with(
-  spacing: Spacing = 200,
-  plain_areas: List<Disc> = [],
-  stitches: List<Point> = [],
-) -> Coat {
-  Coat(Cloth { spacing: SpacingMap.of(_ => spacing), plain_areas, stitches })
-}
-
-// A straight stripe of 21 dabs, which starts from the first of them.
-pub fn straight(x: Int, y: Int, dx: Int, dy: Int, radius: Radius = 50) -> Stripe {
-  centers = List.filled_by(21, at => Point { x: x + at * dx, y: y + at * dy })
-  Stripe { dabs: centers.map(center => Dab { ink: Disc { center, radius } }), seed: 0 }
-}
-
-pub fn forking(take stripe: Stripe, host: Int, from: Int = 15, to: Int = 21) -> Stripe {
+fn forking(take stripe: Stripe, host: Int, from: Int = 15, to: Int = 21) -> Stripe {
   for edit dab in stripe.dabs[from..to] { dab.host = host }
   stripe
 }

@@ -2,29 +2,13 @@ import random
 import ../helpers/coats { middle_of, short_hash }
 import ../helpers/designs { broad_doodle, sample_designs }
 import ../helpers/outlines { is_filled }
+import ../helpers/stripes { turning_dabs }
 import ../rules/geometry { Disc }
 import ../stripes/grow { coat_for }
 import ./curves { distance_to_line, is_inside, resampled }
 import ./hide { Hide }
 import ./svg { path_of }
 import ./vector { xy }
-
-// A stripe that runs straight, turns near this place, and runs straight again. It may turn as
-// tightly as the tracer allows, be as broad as any, and swell or thin on the way.
-pub fn turning_dabs(turn: Vector, edit rng: random.Rng) -> List<Dab> {
-  (straight, turns) = (12, 1 + rng.below(7))
-  bend = (0.15 + rng.float() * 0.35) * [1.0, -1.0][rng.below(2)]
-  (radius, growth) = (40 + rng.below(340), [0, rng.below(21) - 10][rng.below(2)])
-  var heading = Vector.at_angle(rng.float() * 6.3), dabs = List<Dab>()
-  var place = turn - heading * (4.0 * F64(straight))
-  for at in -straight..turns + straight {
-    dabs.push(Dab { ink: Disc { center: place.point(), radius: max(radius + at * growth, 1) } })
-    if 0 <= at < turns { heading = heading.turned(bend) }
-    place += heading * 4.0
-  }
-
-  dabs
-}
 
 // A fork that's inside its host's turn can kink by any angle, either way, several steps running.
 fn kinked_dabs(kink: Vector, edit rng: random.Rng) -> List<Dab> {

@@ -1,10 +1,10 @@
 import random
 import ../helpers/designs { doodle, doodle_from }
 import ../helpers/outlines { corners_across, pokes_into }
+import ../helpers/poses { any_pose }
 import ../stripes/grow { coat_for }
 import ../stripes/guide { depth_at }
 import ./curves { distance_to_line, resampled }
-import ./pose { any_pose }
 
 test "with half the detail, each stripe keeps to its place, and out of plain marks" (seed: u32) {
   set_time_limit(120s)

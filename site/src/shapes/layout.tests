@@ -2,13 +2,12 @@ import random
 import ../helpers/coats { middle_of }
 import ../helpers/designs { doodle, mark }
 import ../helpers/outlines { is_filled }
-import ../rules/cloth { Cloth, SpacingMap }
+import ../helpers/stripes { coat_with, turning_dabs }
 import ../rules/geometry { Disc, span_of }
 import ../rules/stripe { Dab, Stripe }
 import ../stripes/grow { coat_for }
 import ../stripes/guide { depth_at }
 import ../stripes/samples
-import ./bands { turning_dabs }
 import ./curves { distance_to_line, heading_at, length_of, resampled }
 
 fn StripedPart.stripes_at(self, place: Vector) -> List<Int> {
@@ -139,9 +138,7 @@ fn stripe_near(walk: [Vector], edit rng: random.Rng) -> Stripe {
   Stripe { dabs, seed: 15 }
 }
 
-fn bare_coat() -> Coat {
-  Coat(Cloth { spacing: SpacingMap.of(_ => 200), plain_areas: [], stitches: suit.stitches })
-}
+fn bare_coat() -> Coat { coat_with(stitches: suit.stitches) }
 
 fn try_single_stripes(seed: u32) {
   var rng = random.new(seed)

@@ -1,7 +1,5 @@
-import ../rules/cloth { Cloth, SpacingMap }
-import ../rules/coat { straight }
+import ../helpers/stripes { coat_with, sample_coat, seam, straight }
 import ../rules/geometry { Disc, Radius }
-import ../rules/panels { sample_coat, seam }
 import ../rules/stripe { Dab }
 import ./curves { points, resampled }
 import ./vector { xy }
@@ -19,7 +17,7 @@ test "a stripe that crosses a seam twice makes two pairs" {
 
 // Where one stripe's threads are tied, on a seam that has a stitch at each even x along y = 200.
 fn threads_of(stripe: Stripe) -> List<Vector> {
-  var coat = Coat(Cloth { spacing: SpacingMap.of(_ => 200), plain_areas: [], stitches: seam })
+  var coat = coat_with(stitches: seam)
   expect coat.add(stripe)
   pairs_along(seam, coat).map(pair => pair.place)
 }

@@ -1,4 +1,5 @@
 import random
+import ../helpers/poses { any_pose }
 import ./curves { is_inside, resampled }
 import ./suit
 
@@ -20,18 +21,6 @@ test "no stride tears the suit" (hundredths: u16) {
   stance = trotting(F64(hundredths) / 100.0, 1.0, nod: 0.2)
   outline = resampled(suit.outline, 2.0).map(point => stance.near.place(point))
   for at in 1..outline.size { expect outline[at - 1].distance_to(outline[at]) < 6.0 }
-}
-
-// Either side of the keeper or of a zebra, at any moment of the trot.
-pub fn any_pose(edit rng: random.Rng) -> Pose {
-  (phase, effort) = (rng.float() * 2.0 * pi, min(rng.float() * 2.0, 1.0))
-  stance = if rng.below(2) == 0 {
-    keeper_trotting(phase, effort)
-  } else {
-    trotting(phase, effort, nod: rng.float() * 0.5 - 0.05)
-  }
-
-  if rng.below(2) == 0 { stance.near } else { stance.far }
 }
 
 // A fold would lay one stripe over another. Each tiny corner straddles a multiple of ten, since

@@ -1,7 +1,8 @@
 import ./curves { distance_to_line }
 import ./vector { xy }
 
-// The whole line that each of the seams is cut along, even where it's past the outline.
+// The whole line that each of the seams is cut along, even where it's past the outline. The
+// layout's tests use this, and it's here since those lines are private.
 pub const cutting_lines = [collar, saddle, chest, girth, haunch]
 
 test "both panels of a seam have all its stitches" {

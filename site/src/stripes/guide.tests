@@ -1,5 +1,6 @@
 import ../helpers/designs { mark }
-import ../rules/coat { Coat, straight }
+import ../helpers/stripes { straight }
+import ../rules/coat { Coat }
 import ../shapes/curves { resampled }
 import ../shapes/vector { xy }
 

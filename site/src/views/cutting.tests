@@ -1,8 +1,8 @@
 import test_tabs { BrowserTab, css, open_tab, role }
 import ../cutting/plan { Piece, Side }
-import ../cutting/printout { is_inked, paths_in }
 import ../helpers/designs { upright }
 import ../helpers/page { each_line_switch, open_broad_with, open_with, saved_design, set, stroke }
+import ../helpers/printouts { is_inked, paths_in }
 import ../shapes/vector { xy }
 import ../stripes/samples
 
