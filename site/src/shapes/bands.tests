@@ -1,6 +1,6 @@
 import random
-import ../helpers/coats { middle_of, short_hash }
-import ../helpers/designs { broad_doodle, sample_designs }
+import ../helpers/coats { expect_drawing_keeps_the_rules, middle_of, short_hash }
+import ../helpers/designs { broad_doodle, doodle, sample_designs }
 import ../helpers/outlines { is_filled }
 import ../helpers/stripes { turning_dabs }
 import ../rules/geometry { Disc }
@@ -75,4 +75,9 @@ test "the designs that come with the page keep the very bands that they've had" 
 
   expect fingerprints
     == ["67d15b41d613", "08b397967f86", "2f2cf3fc42a8", "c806b0ed98a2", "790494db32f2"]
+}
+
+test "what's drawn keeps the rules" (seed: u32) {
+  set_time_limit(120s)
+  expect_drawing_keeps_the_rules(doodle(seed))
 }
