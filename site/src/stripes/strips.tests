@@ -35,62 +35,92 @@ test "a strip between two plain marks gets stripes, and the others stay where th
 // A design, with the line down the middle of a strip that it leaves unpainted.
 data Strip { design: Design, middle: List<Vector>, width: F64 }
 
+// A mark that follows the line, this far to one side of it.
 fn along(line: [Vector], aside: F64, brush: Brush, radius: BrushRadius) -> Mark {
   spots =
     List.filled_by(line.size, at => Spot.near(line[at] + heading_at(line, at).sideways() * aside))
   Mark { brush, radius, spots }
 }
 
-// It's often as narrow and as short as can be, level or upright, and has the stripes running
-// straight along it or across it. One in four has the outline of the suit's back for one of its
-// sides.
+// It's often as narrow and as short as can be. One in four has the outline of the suit's back for
+// one of its sides. The strips of some seeds are pinned, so keep the order of the choices.
 fn any_strip(seed: u32) -> Strip {
   var rng = random.new(seed)
-  way = Vector.at_angle([0.0, 1.5708, rng.float() * 6.3][rng.below(3)])
-  flow = way.turned([0.0, 1.5708, 1.5708, rng.float() * 6.3][rng.below(4)])
-  (spacing, boldness) = ([48, 18 + rng.below(31)][rng.below(2)], 25 + rng.below(51))
-  style = Style {
-    spacing,
-    boldness,
-    waviness: rng.below(2) * rng.below(101),
-    seed,
-    stripes_each_line: rng.below(2) == 0,
-  }
+  (way, flow) = any_headings(edit rng)
+  style = any_style(edit rng, seed)
 
   // The extra pixel is for the rounding of the marks.
-  (width, radius) = (41.0 + F64(rng.below(2) * rng.below(60)), 12 + rng.below(45))
-  (aside, is_on_the_back) = (width / 2.0 + F64(radius), rng.below(4) == 0)
-  (brush, scale) = [
-    (Brush.broad, 1.6),
-    (Brush.fine, 0.58),
-    (Brush.direction, 1.0),
-    (Brush.direction, 1.0),
-  ][rng.below(4)]
-  length = max([3.0 * F64(spacing) * scale, 320.0][rng.below(2)], width)
+  (width, radius) = (41.0 + F64(often_zero(edit rng, 60)), 12 + rng.below(45))
+  is_on_the_back = rng.below(4) == 0
+  (painted, scale) = any_painting(edit rng)
+  length = max([3.0 * F64(style.spacing) * scale, 320.0][rng.below(2)], width)
   center = xy(280.0 + rng.float() * 380.0, 340.0 + rng.float() * 160.0)
-  middle = if is_on_the_back {
-    back = resampled(suit.outline, 12.0).filter(place => place.x < 780.0 and place.y < 300.0)
-    along(back.sorted_by(place => place.x.to_int_clamped(0, 1000)), width / 2.0, :plain, 12).line()
+
+  (middle, plain_marks) = if is_on_the_back {
+    under_the_back(width, radius)
   } else {
-    resampled([center - way * (length / 2.0), center + way * (length / 2.0)], 12.0)
+    boxed_in(center, way, length, width, radius)
   }
 
-  var marks: List<Mark> = [along([center - flow * 60.0, center + flow * 60.0], 0.0, :direction, 30)]
-  if brush != :direction { marks.push(along(middle, 0.0, brush, 56)) }
-  marks.push(along(middle, aside, :plain, radius))
-  if not is_on_the_back {
-    marks.push(along(middle, -aside, :plain, radius))
-    for end in [
-      center - way * (length / 2.0 + F64(radius)),
-      center + way * (length / 2.0 + F64(radius)),
-    ] {
-      marks.push(
-        along([end - way.sideways() * aside, end + way.sideways() * aside], 0.0, :plain, radius)
-      )
-    }
-  }
+  var marks: List<Mark> = [along(ends_of(center, flow, 60.0), 0.0, :direction, 30)]
+  if painted is some(brush) { marks.push(along(middle, 0.0, brush, 56)) }
+  Strip { design: Design { marks: marks + plain_marks, style }, middle, width }
+}
 
-  Strip { design: Design { marks, style }, middle, width }
+// The way that the strip runs, which is often level or upright, and the way that the stripes do,
+// which is often straight along it or across it.
+fn any_headings(edit rng: random.Rng) -> (Vector, Vector) {
+  way = Vector.at_angle([0.0, 1.5708, rng.float() * 6.3][rng.below(3)])
+  (way, way.turned([0.0, 1.5708, 1.5708, rng.float() * 6.3][rng.below(4)]))
+}
+
+// Half of these have the widest spacing, which is the hardest to fit in.
+fn any_style(edit rng: random.Rng, seed: u32) -> Style {
+  spacing = [48, 18 + rng.below(31)][rng.below(2)]
+  boldness = 25 + rng.below(51)
+  waviness = often_zero(edit rng, 101)
+  Style { spacing, boldness, waviness, seed, stripes_each_line: rng.below(2) == 0 }
+}
+
+// The brush that's been over the strip, if any has, and how that scales its spacing.
+fn any_painting(edit rng: random.Rng) -> (Brush?, F64) {
+  match rng.below(4) {
+    0 => (:broad, 1.6)
+    1 => (:fine, 0.58)
+    else => (none, 1.0)
+  }
+}
+
+fn often_zero(edit rng: random.Rng, limit: Int) -> Int { rng.below(2) * rng.below(limit) }
+
+// The middle of a strip along the suit's back, and the plain mark that's below it.
+fn under_the_back(width: F64, radius: BrushRadius) -> (List<Vector>, List<Mark>) {
+  back = resampled(suit.outline, 12.0)
+    .filter(place => place.x < 780.0 and place.y < 300.0)
+    .sorted_by(place => place.x.to_int_clamped(0, 1000))
+  middle = along(back, width / 2.0, :plain, 12).line()
+  (middle, [along(middle, width / 2.0 + F64(radius), :plain, radius)])
+}
+
+// The middle of a straight strip, and the plain marks along its two sides and across its two ends.
+fn boxed_in(
+  center: Vector,
+  way: Vector,
+  length: F64,
+  width: F64,
+  radius: BrushRadius,
+) -> (List<Vector>, List<Mark>) {
+  middle = resampled(ends_of(center, way, length / 2.0), 12.0)
+  aside = width / 2.0 + F64(radius)
+  sides = [aside, -aside].map(offset => along(middle, offset, :plain, radius))
+  ends = ends_of(center, way, length / 2.0 + F64(radius))
+    .map(end => along(ends_of(end, way.sideways(), aside), 0.0, :plain, radius))
+  (middle, sides + ends)
+}
+
+// The ends of a straight line that reaches this far each way from its center.
+fn ends_of(center: Vector, way: Vector, reach: F64) -> List<Vector> {
+  [center - way * reach, center + way * reach]
 }
 
 // A short stripe only counts where it's a pixel wide. A longer one can be a hair if it's very fine,
