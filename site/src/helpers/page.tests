@@ -6,6 +6,7 @@ import ../shapes/vector { Vector, xy }
 import ../stripes/design { Design }
 
 pub const suit = css("#suit")
+pub const invitation = "Drag a direction line across the suit"
 pub const each_line_switch = "A stripe on each line"
 
 // Motion is reduced, so that stripes appear at once.
@@ -120,3 +121,12 @@ pub fn run_drill(tab: BrowserTab) {
 pub fn report(tab: BrowserTab) -> List<Text> { tab.texts(css(".report h2, .report p")) }
 
 pub fn verdicts(tab: BrowserTab) -> List<Text> { tab.texts(css(".verdict")) }
+
+// Upright stripes, with a strip from y = 370 to 435 between two plain marks.
+pub fn open_with_a_strip() -> BrowserTab {
+  tab = open_blank_suit()
+  set(tab, "Spacing", "48")
+  stroke(tab, "400,300 400,400 400,500")
+  for y in [330, 475] { paint(tab, "Plain", "40", "100,{y} 800,{y}") }
+  tab
+}

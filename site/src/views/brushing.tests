@@ -1,147 +1,66 @@
+// Brush's panel, with its tools, sliders and tally.
 import random
-import test_tabs { BrowserTab, css, open_tab, role }
-import ../helpers/designs { on_each_line, upright }
+import test_tabs { BrowserTab, open_tab, role }
+import ../helpers/designs { mark, upright }
 import ../helpers/page {
-  each_line_switch, first_visit, inks, open_blank_suit, open_broad_with, open_unmarked, open_with,
-  paint, saved_design, set, stroke, tally,
+  first_visit, inks, open_unmarked, open_with, paint, saved_design, set, stroke, suit, tally,
 }
-import ../shapes/vector { Vector, xy }
 import ../stripes/design { Style }
 import ../stripes/grow { coat_for }
 import ../stripes/samples
 
 with test_tabs
 
-// Whether the switch is on, the tally, and the ink at the middle of the starter's second line.
-fn shown(tab: BrowserTab) -> (Bool, Text, Text) {
-  (tab.is_checked(each_line_switch), tally(tab), inks(tab, "296,391"))
+test "a mark has the brush and the size that were chosen" {
+  tab = open_with(upright())
+  expect tab.is_disabled("Brush size")
+  paint(tab, "Broad", "20", "200,400")
+  tab.click("Fine")
+  stroke(tab, "600,400 600,500")
+  expect saved_design(tab).marks[1..]
+    == [mark(:broad, "200,400", radius: 20), mark(:fine, "600,400 600,500", radius: 20)]
 }
 
-test "a stripe on each line is off at first, is one step to undo, and outlasts a reload" {
-  set_time_limit(120s)
-  tab = open_unmarked()
-  off = shown(tab)
-  expect off == (false, "62 stripes, 10 forks", ".")
-
-  tab.click(each_line_switch)
-  on = shown(tab)
-  expect on == (true, "61 stripes, 5 forks", "#")
-  expect inks(tab, "515,431 296,391 712,228 620,604 227,581 847,250") == "######"
-
-  tab.click("Undo")
-  expect shown(tab) == off and tab.is_disabled("Undo")
-  tab.click("Redo")
-  expect shown(tab) == on and tab.is_disabled("Redo")
-  tab.reload()
-  tab.click("Show my marks")
-  expect shown(tab) == on and saved_design(tab) == on_each_line(samples.starter)
-
-  tab.click(each_line_switch)
-  expect shown(tab) == off and saved_design(tab) == samples.starter
-}
-
-test "a second line gets its stripe until it's erased, and Blank suit leaves the switch on" {
-  set_time_limit(120s)
-  tab = open_blank_suit()
-  set(tab, "Spacing", "30")
-  set(tab, "Waviness", "0")
-  stroke(tab, "300,320 300,400 300,480")
-  stroke(tab, "560,320 560,400 560,480")
-  expect inks(tab, "300,400 560,400") == "#."
-  tab.click(each_line_switch)
-  expect inks(tab, "300,400 560,400") == "##"
-  second = coat_for(saved_design(tab)).stripes[1].start()
-  expect (second.x, second.y) == (5600, 4000)
-
-  tab.click("Erase")
-  stroke(tab, "560,400")
-  with_it = saved_design(tab)
-  tab.click(each_line_switch)
-  without = saved_design(tab)
-  expect with_it.marks.size == 1 and with_it != without
-  expect coat_for(with_it).stripes == coat_for(without).stripes
-
-  tab.click(each_line_switch)
+test "the tally counts the stripes and their forks" {
+  tab = open_tab("/")
+  stripes = coat_for(samples.starter).stripes
+  forks = stripes.count(stripe => stripe.dabs[0].host is not none)
+    + stripes.count(stripe => stripe.dabs[stripe.dabs.size - 1].host is not none)
+  expect forks > 1 and tally(tab) == "{stripes.size} stripes, {forks} forks"
   tab.click("Blank suit")
-  expect tab.is_visible("0 stripes, 0 forks") and tab.is_checked(each_line_switch)
+  expect tally(tab) == "0 stripes, 0 forks"
 }
 
-test "the sliders and new stripes leave the switch on, and are steps of their own" {
+test "each slider sets its own part of the style" {
   tab = open_with(upright())
-  tab.click(each_line_switch)
-  set(tab, "Waviness", "50")
+  expect tab.is_disabled("Same marks, new stripes")
+  for (slider, amount) in [
+    ("Spacing", "48"), ("Boldness", "25"), ("Forking", "7"), ("Waviness", "100"),
+  ] {
+    tab.type(slider, amount)
+  }
+
   tab.click("Same marks, new stripes")
-  expect tab.is_checked(each_line_switch)
+  expect saved_design(tab).style
+    == Style { spacing: 48, boldness: 25, forking: 7, waviness: 100, seed: 2 }
+}
+
+test "the same marks can have new stripes, and one Undo brings the old ones back" {
+  tab = open_unmarked()
+  tab.click("Same marks, new stripes")
+  expect tally(tab) == "60 stripes, 6 forks"
   tab.click("Undo")
+  expect tally(tab) == "62 stripes, 10 forks"
+}
+
+test "a slider's whole drag is one step to undo" {
+  tab = open_with(upright())
+  tab.click("Show my marks")
+  set(tab, "Spacing", "40")
+  expect inks(tab, "400,380 420,380 441,380 461,380 482,380") == "#.#.#"
   tab.click("Undo")
-  expect saved_design(tab) == on_each_line(upright())
-}
-
-test "the switch follows the sliders, and the keyboard can turn it and undo that" {
-  tab = open_with(upright())
-  tab.focus("Waviness")
-  tab.press("tab")
-  tab.press("space")
-  expect tab.is_focused(each_line_switch) and saved_design(tab) == on_each_line(upright())
-  tab.press("ctrl+z")
-  expect not tab.is_checked(each_line_switch) and saved_design(tab) == upright()
-  tab.press("ctrl+shift+z")
-  expect tab.is_checked(each_line_switch)
-}
-
-test "the switch can be tapped on a phone" {
-  tab = open_with(upright())
-  tab.resize(320, 640)
-  tab.tap(each_line_switch)
-  expect saved_design(tab) == on_each_line(upright())
-  expect not tab.overflows_horizontally(css("html"))
-}
-
-test "two tabs share the switch, and keep each other's changes" {
-  first = open_with(upright())
-  second = open_tab("/")
-  stroke(first, "200,300 300,400")
-  second.click(each_line_switch)
-  expect first.is_checked(each_line_switch) and saved_design(first).marks.size == 2
-}
-
-test "a broad stripe has no wedge cut out of it where its fork kinks" {
-  expect inks(open_broad_with("310,470 350,450 390,430"), "357,420 350,427") == "##"
-}
-
-// Upright stripes, with a strip from y = 370 to 435 between two plain marks.
-fn open_with_a_strip() -> BrowserTab {
-  tab = open_blank_suit()
-  set(tab, "Spacing", "48")
-  stroke(tab, "400,300 400,400 400,500")
-  for y in [330, 475] { paint(tab, "Plain", "40", "100,{y} 800,{y}") }
-  tab
-}
-
-test "a strip between two plain marks is striped" {
-  tab = open_with_a_strip()
-  level = inks(tab, List.filled_by(54, at => "{150 + at * 10},402").join(" "))
-  expect level.replace("?", "").split_text(".#").list().size > 7
-  expect inks(tab, "400,368 400,402 400,437") == ".#."
-}
-
-// Draws a line on the rump, and then drags down the front leg from 622,500 in steps of 2.
-fn drag_down_the_leg(last_y: Int) -> BrowserTab {
-  tab = first_visit()
-  tab.resize(1280, 1100)
-  for button in ["Show my marks", "Blank suit", each_line_switch] { tab.click(button) }
-  set(tab, "Spacing", "30")
-  set(tab, "Waviness", "0")
-  stroke(tab, "300,320 300,400 300,480")
-  stroke(tab, List.filled_by((last_y - 500) / 2 + 1, at => "622,{500 + at * 2}").join(" "))
-  tab
-}
-
-test "a line has its stripe at its middle, whether it stops at the mat's edge or overshoots" {
-  set_time_limit(5m)
-  tab = drag_down_the_leg(each(798, 860, 900))
-  expect Vector.of(coat_for(saved_design(tab)).stripes[1].start()) == xy(622.0, 652.0)
-  expect inks(tab, "622,650") == "#" and tab.is_visible("27 stripes, 0 forks")
+  expect inks(tab, "400,330 415,330 431,330 446,330 462,330") == "#.#.#"
+  expect tab.value("Spacing") == "30" and tab.is_disabled("Undo")
 }
 
 // Puts a finger on the slider's knob and slides it to an amount, without lifting it.
@@ -249,31 +168,4 @@ test "however drags end, the page shows what's saved, and only finished ones are
       at -= 1
     }
   }
-}
-
-test "the same marks can have new stripes, and one Undo brings the old ones back" {
-  tab = open_unmarked()
-  tab.click("Same marks, new stripes")
-  expect tally(tab) == "60 stripes, 6 forks"
-  tab.click("Undo")
-  expect tally(tab) == "62 stripes, 10 forks"
-}
-
-test "with the switch on, a line in a bare strip has the strip's first stripe" {
-  set_time_limit(120s)
-  tab = open_with_a_strip()
-  tab.click("Direction")
-  stroke(tab, "575,380 575,402 575,424")
-  expect inks(tab, "575,402") == "." and tally(tab) == "35 stripes, 0 forks"
-  tab.click(each_line_switch)
-  expect inks(tab, "575,402") == "#" and tally(tab) == "35 stripes, 0 forks"
-}
-
-test "two lines that cross at their middles get no stripe there, even with the switch on" {
-  tab = open_blank_suit()
-  tab.click(each_line_switch)
-  stroke(tab, "515,305 565,355 615,405")
-  expect inks(tab, "565,355") == "#"
-  stroke(tab, "615,305 565,355 515,405")
-  expect inks(tab, "565,355") == "." and tally(tab) == "60 stripes, 0 forks"
 }
