@@ -2,7 +2,7 @@
 import test_tabs { css, wait }
 import ./helpers/designs { upright }
 import ./helpers/page {
-  open_blank_suit, open_unmarked, open_with, report, run_drill, set, stroke, suit, tally, verdicts,
+  open_blank_suit, open_unmarked, open_with, report, run_drill, set, stroke, tally, verdicts,
 }
 
 with test_tabs

@@ -52,7 +52,7 @@ test "Barcode's belly stays plain, even in the widest allowance" {
   expect_plain_marks_bare(samples.grevys, laid_out(chosen(150, 30, 150)))
 }
 
-test "so do the quagga's legs, where the marks run off the suit" {
+test "the quagga's legs stay plain, where the marks run off the suit" {
   expect_plain_marks_bare(samples.quagga, laid_out(chosen(90, 30, 150)))
 }
 
@@ -92,7 +92,10 @@ test "a broad stripe that leaves the suit at a slant runs on for 5 mm" {
   expect expect_stripes_to_run_on(broad_doodle(each(1, 2, 48, 71))) > 0
 }
 
-test "so does any stripe that isn't tapering off" (seed: u32, is_broad: Bool) {
+test "any stripe that leaves the suit runs on for 5 mm, unless it's tapering off" (
+  seed: u32,
+  is_broad: Bool,
+) {
   set_time_limit(120s)
   _ = expect_stripes_to_run_on(if is_broad { broad_doodle(seed) } else { doodle(seed) })
 }

@@ -27,7 +27,7 @@ test "notches, letters and names are in the allowance, clear of the stitching an
   expect_marks_in_the_allowances(laid_out(chosen(each(90, 180), each(10..=30), 180)))
 }
 
-test "and at any settings" (settings: Settings) {
+test "notches, letters and names are in the allowance, at any settings" (settings: Settings) {
   set_time_limit(120s)
   expect_marks_in_the_allowances(laid_out_somehow(settings))
 }

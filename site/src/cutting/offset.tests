@@ -31,7 +31,10 @@ test "a cutting line is one allowance outside its sewing line, at the extremes" 
   expect_one_allowance_outside(each(Part.all), settings)
 }
 
-test "and at any settings" (part: Part, settings: Settings) {
+test "a cutting line is one allowance outside its sewing line, at any settings" (
+  part: Part,
+  settings: Settings,
+) {
   set_time_limit(120s)
   expect_one_allowance_outside(part, settings)
 }

@@ -64,7 +64,7 @@ test "all ten pieces lie apart on the cloth that's bought, at any settings" (set
   expect_all_apart_on_the_cloth(laid_out_somehow(settings))
 }
 
-test "and at the extremes" {
+test "all ten pieces lie apart on the cloth that's bought, at the extremes" {
   settings = chosen(each(90, 180), each(10, 30), each(110, 180))
   expect_all_apart_on_the_cloth(laid_out_somehow(settings))
 }

@@ -34,7 +34,7 @@ pub fn set(tab: BrowserTab, control: Str, amount: Str) {
   tab.press("enter")
 }
 
-// What Brush says, such as "62 stripes, 10 forks".
+// What the step has counted, such as "62 stripes, 10 forks".
 pub fn tally(tab: BrowserTab) -> Text {
   [text] = tab.texts(css(".tally")) else panic("a step has one tally")
   text
@@ -44,7 +44,7 @@ pub fn on_screen(tab: BrowserTab, place: Vector) -> Vector {
   place * (tab.bounding_box(css(".sheet canvas")).width / 1000.0)
 }
 
-pub fn move_along(tab: BrowserTab, line: Str) {
+fn move_along(tab: BrowserTab, line: Str) {
   for place in points(line) {
     at = on_screen(tab, place)
     tab.point_at(suit, at.x, at.y)

@@ -47,7 +47,7 @@ test "a stripe is black from edge to edge, however it turns, swells or thins" (s
   expect white_across(turning_dabs(xy(500.0, 400.0), edit rng)) == []
 }
 
-test "so is every stripe of a doodle that's as broad and bold as can be" (seed: u32) {
+test "the broadest and boldest doodle's stripes are black from edge to edge" (seed: u32) {
   set_time_limit(120s)
   expect coat_for(broad_doodle(seed)).stripes.flat_map(stripe => white_across(stripe.dabs)) == []
 }
